@@ -1,0 +1,46 @@
+import treesize { Listing, Survey, root }
+import ./trees { binary }
+
+test "a walk counts each node once, and ends when no branch is waiting" {
+  var survey = Survey<Int>.new(3), stack = [root].list()
+  while stack.pop() is some(branch) {
+    expect not survey.is_done()
+    stack.append(survey.visit(branch, binary))
+  }
+
+  expect survey.is_done() and survey.seen == 15
+}
+
+test "a visit returns the children in order, and keeps equal ones apart" {
+  var survey = Survey<Text>.new("top")
+  found = survey.visit(root, _ => Listing<Text> { children: ["b", "a", "a"], weight: 40 })
+  expect survey.seen == 40 and found.all(branch => branch.depth == 1)
+  survey.skip(found[1])
+  expect survey.node(found[0]) == "b" and survey.node(found[2]) == "a"
+  expect survey.node(found[1]) is none
+}
+
+test "a branch can't be visited or skipped twice" {
+  var survey = Survey<Int>.new(1)
+  skipped = survey.visit(root, binary)[0]
+  survey.skip(skipped)
+  branch = each(root, skipped)
+  expect survey.visit(branch, binary) fails :not_waiting
+  expect survey.skip(branch) fails :not_waiting
+  expect survey.seen == 1
+}
+
+data Unreadable {}
+
+test "a branch that couldn't be listed is still waiting" {
+  var survey = Survey<Int>.new(1)
+  expect survey.visit(root, _ => fail Unreadable {}) fails Unreadable {}
+  expect survey.is_waiting(root) and survey.seen == 0
+}
+
+test "a weight that would overflow the count is refused" {
+  var survey = Survey<Int>.new(1)
+  leaf = survey.visit(root, _ => Listing<Int> { children: [0], weight: Int.max_value() })[0]
+  expect survey.visit(leaf, binary) fails :too_heavy
+  expect survey.is_waiting(leaf) and survey.seen == Int.max_value()
+}
