@@ -5,6 +5,9 @@
 
 pub module
 
+import ./estimator/branch as branches
+import ./estimator/frontier { Frontier }
+
 // What a node adds to the tree's size, in the caller's own unit, such as bytes.
 pub type Weight = Int where it >= 0
 
@@ -12,7 +15,14 @@ pub type Weight = Int where it >= 0
 pub data Listing<Node: Owned> { children: List<Node>, weight: Weight = 1 }
 
 // Stands for a node and everything below it. Use it only with the survey that it came from.
-pub type Branch { number: Int, pub readonly depth: Size }
+pub type Branch = branches.Branch
+
+// Sizes are in nodes, or in the unit of the listings' weights.
+pub data Report {
+  seen: Weight,    // The exact size of what the walk has visited.
+  remaining: F64,  // The estimated size of all the waiting branches.
+  total: F64,      // The sum of those two.
+}
 
 pub type Refusal = not_waiting | too_heavy
 
@@ -30,12 +40,13 @@ Refusal is Shown {
 pub type Survey<Node: Owned> {
   waiting: Map<Branch, Node>,
   next_number: Int,
+  frontier: Frontier,
   pub readonly seen: Weight = 0,
 }
   claim every branch, _ in @waiting { branch.number < @next_number }
 
 // The branch that's the whole tree, where every walk starts.
-pub const root: Branch = Branch { number: 0, depth: 0 }
+pub const root: Branch = branches.root
 
 pub fn Survey.new(take top: Node) -> Survey<Node> {
   claim result.seen == 0
@@ -43,7 +54,9 @@ pub fn Survey.new(take top: Node) -> Survey<Node> {
 
   var waiting = Map<Branch, Node>()
   waiting[root] = top
-  Survey { waiting, next_number: root.number + 1 }
+  var frontier = Frontier()
+  frontier.add(root)
+  Survey { waiting, next_number: root.number + 1, frontier }
 }
 
 pub fn Survey.is_waiting(self, branch: Branch) -> Bool { @waiting.has(branch) }
@@ -80,12 +93,13 @@ pub fn Survey.visit<Node: Owned, E>(
 
   var found = List<Branch>()
   for child in take children {
-    below = Branch { number: @next_number, depth: branch.depth + 1 }
+    below = branches.child_of(branch, @next_number)
     @next_number += 1
     @waiting[below] = child
     found.push(below)
   }
 
+  @frontier.advance(branch, weight, found)
   found
 }
 
@@ -99,6 +113,17 @@ pub fn Survey.skip(edit self, branch: Branch) fails Refusal {
   }
 
   if @waiting.swap_remove(branch) is none { fail :not_waiting }
+  @frontier.advance(branch, 0, [])
+}
+
+// Says how far the walk has come. It takes time in proportion to the greatest depth reached.
+pub fn Survey.report(self) -> Report {
+  claim result.seen == @seen
+  claim result.remaining >= 0.0 and result.total >= F64(@seen)
+  claim if @is_done() { result.remaining == 0.0 and result.total == F64(@seen) }
+
+  remaining = if @is_done() { 0.0 } else { @frontier.remaining() }
+  Report { seen: @seen, remaining, total: F64(@seen) + remaining }
 }
 
 // Whether the walk has visited or skipped a branch.

@@ -1,0 +1,47 @@
+// Estimates what a walk has left, which is all that's in its waiting branches. They're grouped by
+// depth, so that one can be guessed from others like it. A branch drops out once it's visited, so
+// nothing that has been counted is guessed as well.
+
+import ./amount { Amount }
+import ./branch { Branch }
+import ./level { Level }
+import ./profile { Profile }
+
+// Each list has an item for every depth that has been reached.
+pub type Frontier { levels: List<Level> = [], profiles: List<Profile> = [] }
+
+pub fn Frontier.new() -> Frontier { Frontier {} }
+
+pub fn Frontier.add(edit self, branch: Branch) {
+  @reach(branch.depth)
+  @levels[branch.depth].add(branch)
+}
+
+// Replaces a waiting branch with the children that the walk found in it.
+pub fn Frontier.advance(edit self, branch: Branch, weight: Int, children: [Branch]) {
+  @profiles[branch.depth].add(weight, children.size)
+  for child in children { @add(child) }
+  @levels[branch.depth].remove(branch)
+}
+
+pub fn Frontier.remaining(self) -> Amount {
+  var remaining: Amount = 0.0
+  @each_level((level, typical_size) => remaining += level.remaining(typical_size))
+  remaining
+}
+
+// Visits the levels, deepest first, each with the size that the profiles suggest for its branches.
+fn Frontier.each_level(self, visit: fn(Level, Amount)) {
+  var typical_size: Amount = 0.0
+  for depth, level in reverse @levels {
+    typical_size = @profiles[depth].typical_size(typical_size)
+    visit(level, typical_size)
+  }
+}
+
+fn Frontier.reach(edit self, depth: Size) {
+  while @levels.size <= depth {
+    @levels.push(Level())
+    @profiles.push(Profile())
+  }
+}

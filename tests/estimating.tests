@@ -1,0 +1,30 @@
+import treesize { Listing, Survey, root }
+import ./trees { binary, full }
+
+test "with no probes, the part already walked stands in for the rest" {
+  var survey = Survey<Int>.new(5), stack = [root].list()
+  while stack.pop() is some(branch) {
+    stack.append(survey.visit(branch, height => full(height, 3)))
+
+    // The sixth visit is to the first leaf.
+    if survey.seen >= 6 { expect survey.report().total == 364.0 }
+  }
+
+  expect survey.report().remaining == 0.0
+}
+
+test "a branch at a depth that nothing has explored counts as one node" {
+  var survey = Survey<Int>.new(9)
+  expect survey.report().total == 1.0
+  _ = survey.visit(root, binary)
+  expect survey.report().total == 3.0
+}
+
+test "weights are estimated in place of nodes, and a skipped branch weighs nothing" {
+  var survey = Survey<Int>.new(1)
+  files = survey.visit(root, _ => Listing<Int> { children: [0, 0, 0, 0], weight: 0 })
+  _ = survey.visit(files[0], _ => Listing<Int> { children: [], weight: 500 })
+  expect survey.report().remaining == 1500.0
+  survey.skip(files[1])
+  expect survey.report().remaining == 500.0
+}
