@@ -5,11 +5,17 @@
 
 pub module
 
+part probing
+
 import ./estimator/branch as branches
 import ./estimator/frontier { Frontier }
+import ./estimator/trail { Step }
 
 // What a node adds to the tree's size, in the caller's own unit, such as bytes.
 pub type Weight = Int where it >= 0
+
+// How many nodes probes may list in one call.
+pub type Budget = Int where it >= 0
 
 // What's found at one node. Leave the weight out to count nodes.
 pub data Listing<Node: Owned> { children: List<Node>, weight: Weight = 1 }
@@ -39,11 +45,14 @@ Refusal is Shown {
 // visits or skips it.
 pub type Survey<Node: Owned> {
   waiting: Map<Branch, Node>,
+  descents: Map<Branch, Descent<Node>> = Map(),
   next_number: Int,
   frontier: Frontier,
   pub readonly seen: Weight = 0,
 }
   claim every branch, _ in @waiting { branch.number < @next_number }
+  // A probe that was cut short is dropped when the walk reaches its branch.
+  claim every branch, _ in @descents { @waiting.has(branch) }
 
 // The branch that's the whole tree, where every walk starts.
 pub const root: Branch = branches.root
@@ -89,17 +98,8 @@ pub fn Survey.visit<Node: Owned, E>(
 
   Listing { children, weight } = list(@node(branch) else fail Refusal.not_waiting)
   @seen = @seen.checked_add(weight) else fail Refusal.too_heavy
-  _ = @waiting.swap_remove(branch)
-
-  var found = List<Branch>()
-  for child in take children {
-    below = branches.child_of(branch, @next_number)
-    @next_number += 1
-    @waiting[below] = child
-    found.push(below)
-  }
-
-  @frontier.advance(branch, weight, found)
+  found = @add_children(branch, children)
+  @pass(branch, weight, found)
   found
 }
 
@@ -112,8 +112,40 @@ pub fn Survey.skip(edit self, branch: Branch) fails Refusal {
     other == branch or @is_waiting(other) == (old self).is_waiting(other)
   }
 
-  if @waiting.swap_remove(branch) is none { fail :not_waiting }
-  @frontier.advance(branch, 0, [])
+  if not @is_waiting(branch) { fail :not_waiting }
+  @pass(branch, 0, [])
+}
+
+fn Survey.add_children(edit self, parent: Branch, take children: List<Node>) -> List<Branch> {
+  claim every branch: Branch {
+    @is_waiting(branch) == (result.has(branch) or (old self).is_waiting(branch))
+  }
+
+  claim every branch in result { branch.number >= old @next_number }
+  claim result.size == (old children).size and @next_number == old @next_number + result.size
+
+  var found = List<Branch>()
+  for at, child in take children {
+    invariant every branch: Branch {
+      @is_waiting(branch) == (found.has(branch) or (old self).is_waiting(branch))
+    }
+
+    invariant every branch in found { branch.number >= old @next_number }
+    invariant found.size == at and @next_number == old @next_number + at
+
+    below = branches.child_of(parent, @next_number)
+    @next_number += 1
+    @waiting[below] = child
+    found.push(below)
+  }
+
+  found
+}
+
+fn Survey.pass(edit self, branch: Branch, weight: Weight, children: [Branch]) {
+  _ = @descents.swap_remove(branch)
+  _ = @waiting.swap_remove(branch)
+  @frontier.advance(branch, weight, children)
 }
 
 // Says how far the walk has come. It takes time in proportion to the greatest depth reached.
@@ -129,4 +161,9 @@ pub fn Survey.report(self) -> Report {
 // Whether the walk has visited or skipped a branch.
 pub spec fn Survey.has_passed(self, branch: Branch) -> Bool {
   branch.number < @next_number and not @is_waiting(branch)
+}
+
+// Whether two surveys have counted the same weight, and have the same branches waiting.
+pub spec fn Survey.has_same_walk(self, other: Survey<Node>) -> Bool {
+  @seen == other.seen and @next_number == other.next_number and identical(@waiting, other.waiting)
 }

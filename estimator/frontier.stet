@@ -6,6 +6,8 @@ import ./amount { Amount }
 import ./branch { Branch }
 import ./level { Level }
 import ./profile { Profile }
+import ./sample { Sample }
+import ./trail { Step, Trail }
 
 // Each list has an item for every depth that has been reached.
 pub type Frontier { levels: List<Level> = [], profiles: List<Profile> = [] }
@@ -22,6 +24,20 @@ pub fn Frontier.advance(edit self, branch: Branch, weight: Int, children: [Branc
   @profiles[branch.depth].add(weight, children.size)
   for child in children { @add(child) }
   @levels[branch.depth].remove(branch)
+}
+
+// Records a probe that went from a waiting branch to a leaf.
+pub fn Frontier.record(edit self, branch: Branch, steps: [Step]) {
+  for down, step in steps {
+    @reach(branch.depth + down)
+    @profiles[branch.depth + down].add(step.weight, step.child_count)
+  }
+
+  @levels[branch.depth].record(branch, Trail(steps))
+}
+
+pub fn Frontier.estimates_of(self, branch: Branch) -> Sample? {
+  @levels[branch.depth].estimates_of(branch)
 }
 
 pub fn Frontier.remaining(self) -> Amount {

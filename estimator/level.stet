@@ -1,15 +1,66 @@
 import ./amount { Amount, times }
 import ./branch { Branch }
+import ./findings { Findings }
+import ./sample { Sample }
+import ./summary_list { Summary, SummaryList }
+import ./trail { Trail }
 
-// The branches that are waiting at one depth.
-pub type Level { unprobed: Set<Branch> = Set() }
+// The branches that are waiting at one depth. The probed ones are a sample that stands for the
+// rest.
+pub type Level {
+  unprobed: Set<Branch> = Set(),
+  probed: Map<Branch, Findings> = Map(),
+  tallies: SummaryList<Tally> = SummaryList.new(),  // One for each entry of probed, in its order.
+}
+
+// Sums up some probed branches. `sizes` has one amount for each, which is the mean of its probes.
+type Tally { sizes: Sample }
+
+Tally is Summary {
+  fn empty() -> Tally { Tally { sizes: Sample.empty() } }
+
+  fn merged(self, other: Tally) -> Tally { Tally { sizes: @sizes.merged(other.sizes) } }
+}
+
+fn Tally.new(findings: Findings) -> Tally {
+  Tally { sizes: Sample.single(findings.estimates.mean) }
+}
 
 pub fn Level.new() -> Level { Level {} }
 
 pub fn Level.add(edit self, branch: Branch) { @unprobed.add(branch) }
 
-pub fn Level.remove(edit self, branch: Branch) { @unprobed.swap_remove(branch) }
+pub fn Level.remove(edit self, branch: Branch) {
+  if @unprobed.swap_remove(branch) { return }
+  @tallies.swap_remove(@position(branch))
+  _ = @probed.swap_remove(branch)
+}
+
+pub fn Level.record(edit self, branch: Branch, trail: Trail) {
+  if @unprobed.swap_remove(branch) {
+    @probed[branch] = Findings()
+    @tallies.push(Tally.empty())
+  }
+
+  position = @position(branch)
+  edit findings = @probed.value_at(position)
+  findings.add(trail)
+  @tallies.set(position, Tally(findings))
+}
+
+pub fn Level.estimates_of(self, branch: Branch) -> Sample? { @probed.get(branch)?.estimates }
 
 pub fn Level.remaining(self, typical_size: Amount) -> Amount {
-  times(F64(@unprobed.size), typical_size)
+  times(@branch_count(), @sizes(typical_size).mean)
+}
+
+// The sizes of the probed branches. While there are none, the typical size stands in for one.
+fn Level.sizes(self, typical_size: Amount) -> Sample {
+  if @probed.is_empty() { Sample.single(typical_size) } else { @tallies.total().sizes }
+}
+
+fn Level.branch_count(self) -> Amount { F64(@unprobed.size + @probed.size) }
+
+fn Level.position(self, branch: Branch) -> Size {
+  @probed.position(branch) else panic("a waiting branch is either probed or unprobed")
 }

@@ -7,3 +7,18 @@ pub fn full(height: Int, width: Size) -> Listing<Int> {
 }
 
 pub fn binary(height: Int) -> Listing<Int> { full(height, 2) }
+
+// Lists a node of the search for ways to place queens. A node is the columns of those placed so
+// far.
+pub fn queens(placed: List<Int>, size: Int) -> Listing<List<Int>> {
+  var children = List<List<Int>>()
+  for column in 0..size {
+    is_safe = every row, other in placed {
+      other != column and (other - column).abs() != placed.size - row
+    }
+
+    if is_safe { children.push(placed + [column]) }
+  }
+
+  Listing { children }
+}

@@ -1,0 +1,28 @@
+import ./amount { Amount, times }
+
+// What a probe found at one node, and the position of the child that it went on to.
+pub data Step { weight: Int, child_count: Size, chosen: Size? }
+
+// A step, with Knuth's estimate of the branch that starts there.
+type Mark { step: Step, size: Amount }
+
+// The path of a probe that reached a leaf. The leaf comes first, so that the top is cheap to
+// remove.
+pub type Trail { marks: List<Mark> } where not marks.is_empty()
+
+pub fn Trail.new(steps: [Step]) -> Trail {
+  require not steps.is_empty()
+
+  var marks = List<Mark>(), size: Amount = 0.0
+  for step in reverse steps {
+    size = F64(step.weight) + times(F64(step.child_count), size)
+    marks.push(Mark { step, size })
+  }
+
+  Trail { marks }
+}
+
+// The size that the branch would have if each child were like the one that the probe chose.
+pub fn Trail.estimate(self) -> Amount { @top().size }
+
+fn Trail.top(self) -> Mark { @marks[@marks.size - 1] }

@@ -1,0 +1,87 @@
+// Knuth's probes. Each follows one random path from a waiting branch down to a leaf.
+
+part of treesize
+
+// What the probes of one branch say about its size.
+pub data ProbeResults {
+  count: Size,
+  mean: F64,
+  spread: F64,  // Their standard deviation. After just one probe, it's the same as the mean.
+}
+
+// A probe that's partway down, with the node that it will list next.
+type Descent<Node: Owned> { steps: List<Step>, next: Node }
+
+// Probes one waiting branch until `list` has been called `budget` times, and returns the number of
+// calls. A probe that the budget cuts short goes on in a later call, since dropping it would favor
+// short paths. If `list` fails, only the probe that was under way is lost.
+pub fn Survey.probe_branch<Node: Owned, E>(
+  edit self,
+  branch: Branch,
+  budget: Budget,
+  list: fn(Node) -> Listing<Node> fails E,
+  random: fn() -> u64,
+) -> ignorable Int fails E | Refusal {
+  claim list_for_probe.calls.size <= budget
+  claim if succeeds { result == list_for_probe.calls.size }
+  claim fails Refusal.not_waiting == not (old self).is_waiting(branch)
+  claim @has_same_walk(old self)
+
+  if not @is_waiting(branch) { fail Refusal.not_waiting }
+  for _ in 0..budget { @descend(branch, list, random) }
+  budget
+}
+
+// Returns none if the branch isn't waiting, or no probe of it has reached a leaf.
+pub fn Survey.probe_results(self, branch: Branch) -> ProbeResults? {
+  estimates = try @frontier.estimates_of(branch)
+  ProbeResults { count: estimates.count, mean: estimates.mean, spread: estimates.deviation() }
+}
+
+// Takes one step of a branch's probe, starting one if none is under way.
+fn Survey.descend<Node: Owned, E>(
+  edit self,
+  branch: Branch,
+  list: fn(Node) -> Listing<Node> fails E,
+  random: fn() -> u64,
+) fails E {
+  // Nothing inside a waiting branch has been walked, so this keeps probes out of finished ones.
+  proved require @is_waiting(branch)
+
+  claim list_for_probe.calls.size == 1
+  claim @has_same_walk(old self)
+
+  var steps = List<Step>()
+  Listing { children, weight } = match @descents.swap_remove(branch) {
+    some(descent) => {
+      steps = descent.steps
+      list_for_probe(descent.next, list)
+    }
+    none => list_for_probe(@waiting[branch], list)
+  }
+
+  var options = children
+  if options.is_empty() {
+    steps.push(Step { weight, child_count: 0, chosen: none })
+    @frontier.record(branch, steps)
+  } else {
+    chosen = pick(options.size, random())
+    steps.push(Step { weight, child_count: options.size, chosen })
+    @descents[branch] = Descent { steps, next: options.swap_remove(chosen) }
+  }
+}
+
+// Probes call `list` only through here, so that claims can count the calls.
+fn list_for_probe<Node: Owned, E>(
+  node: Node,
+  list: fn(Node) -> Listing<Node> fails E,
+) -> Listing<Node> fails E {
+  list(node)
+}
+
+// A remainder also suits generators that fill only 32 bits. Its bias is far below a probe's noise.
+fn pick(count: Size, random: u64) -> Size {
+  require count > 0
+
+  Int(random % u64(count))
+}

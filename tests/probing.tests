@@ -1,0 +1,83 @@
+import random
+import treesize { Listing, ProbeResults, Survey, root }
+import ./trees { binary, queens }
+
+// The weights add up to 11,111.
+fn lopsided(name: Text) -> Listing<Text> {
+  match name {
+    "top" => Listing { children: ["leaf", "fork"], weight: 1 }
+    "leaf" => Listing { children: [], weight: 10 }
+    "fork" => Listing { children: ["light", "heavy"], weight: 100 }
+    "light" => Listing { children: [], weight: 1000 }
+    else => Listing { children: [], weight: 10_000 }
+  }
+}
+
+test "a probe multiplies each weight by the numbers of children above it" {
+  var survey = Survey<Text>.new("top")
+  survey.probe_branch(root, 3, lopsided, () => 1)
+  expect survey.report().total == 1.0 + 2.0 * 100.0 + 4.0 * 10_000.0
+  expect survey.seen == 0
+}
+
+test "probes that take each path as often as chance would average to the true size" {
+  var survey = Survey<Text>.new("top"), draws: List<u64> = [0, 0, 1, 0, 1, 1]
+  survey.probe_branch(root, 10, lopsided, () => draws.remove(0))
+  results = survey.probe_results(root) else panic("the root was probed")
+  expect results.count == 4 and results.mean.is_near(11_111.0, 1e-9)
+
+  // The probes gave 21, 21, 4,201 and 40,201.
+  expect results.spread.is_near(19_493.18, 0.01)
+}
+
+test "probes find the size of the eight queens' search, which has 2,057 nodes" {
+  var survey = Survey<List<Int>>.new([]), rng = random.new(each(0..4))
+  survey.probe_branch(root, 10_000, placed => queens(placed, 8), () => rng.next())
+  expect survey.report().total.is_near(2057.0, 100.0)
+}
+
+test "a probe that runs out of budget goes on in the next call" {
+  var survey = Survey<Int>.new(9), calls = 0
+  for budget in [0, 4, 1, 5] {
+    expect survey.probe_results(root) is none
+    calls = 0
+    spent = survey.probe_branch(
+      root,
+      budget,
+      height => {
+        calls += 1
+        binary(height)
+      },
+      () => 0,
+    )
+    expect spent == budget and calls == budget
+  }
+
+  expect survey.probe_results(root) == ProbeResults { count: 1, mean: 1023.0, spread: 1023.0 }
+}
+
+test "a branch that the walk has passed can't be probed" {
+  var survey = Survey<Int>.new(3)
+  survey.probe_branch(root, 1, binary, () => 0)
+  _ = survey.visit(root, binary)
+  expect survey.probe_branch(root, 9, binary, () => 0) fails :not_waiting
+}
+
+data Unreadable {}
+
+test "a failed listing loses only the probe that was under way" {
+  var survey = Survey<Int>.new(2)
+  survey.probe_branch(root, 5, binary, () => 0)
+  expect survey.probe_branch(root, 9, _ => fail Unreadable {}, () => 0) fails Unreadable {}
+  survey.probe_branch(root, 2, binary, () => 0)
+  expect survey.probe_results(root)?.count == 1
+  survey.probe_branch(root, 1, binary, () => 0)
+  expect survey.probe_results(root) == ProbeResults { count: 2, mean: 7.0, spread: 0.0 }
+}
+
+test "a tree can be too large for an Int, or even for a float" {
+  (height, size) = each((999, 2.0.powi(1000)), (1999, F64.infinity()))
+  var survey = Survey<Int>.new(height)
+  survey.probe_branch(root, 4000, binary, () => 0)
+  expect survey.report().total == size
+}
