@@ -19,11 +19,16 @@ pub fn Frontier.add(edit self, branch: Branch) {
   @levels[branch.depth].add(branch)
 }
 
-// Replaces a waiting branch with the children that the walk found in it.
+// Replaces a waiting branch with the children that the walk found in it, and hands its probes on
+// to them.
 pub fn Frontier.advance(edit self, branch: Branch, weight: Int, children: [Branch]) {
   @profiles[branch.depth].add(weight, children.size)
   for child in children { @add(child) }
-  @levels[branch.depth].remove(branch)
+  trails = @levels[branch.depth].remove(branch)
+  for trail in take trails {
+    (chosen, rest) = trail.below(children.size) else continue
+    @levels[branch.depth + 1].record(children[chosen], rest)
+  }
 }
 
 // Records a probe that went from a waiting branch to a leaf.

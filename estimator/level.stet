@@ -30,13 +30,16 @@ pub fn Level.new() -> Level { Level {} }
 
 pub fn Level.add(edit self, branch: Branch) { @unprobed.add(branch) }
 
-pub fn Level.remove(edit self, branch: Branch) {
-  if @unprobed.swap_remove(branch) { return }
+// Removes a branch, and returns the trails of its probes.
+pub fn Level.remove(edit self, branch: Branch) -> List<Trail> {
+  if @unprobed.swap_remove(branch) { return [] }
+
   @tallies.swap_remove(@position(branch))
-  _ = @probed.swap_remove(branch)
+  findings = @probed.swap_remove(branch) else panic("the branch has a position")
+  findings.into_trails()
 }
 
-pub fn Level.record(edit self, branch: Branch, trail: Trail) {
+pub fn Level.record(edit self, branch: Branch, take trail: Trail) {
   if @unprobed.swap_remove(branch) {
     @probed[branch] = Findings()
     @tallies.push(Tally.empty())

@@ -25,4 +25,16 @@ pub fn Trail.new(steps: [Step]) -> Trail {
 // The size that the branch would have if each child were like the one that the probe chose.
 pub fn Trail.estimate(self) -> Amount { @top().size }
 
+// The rest of a probe is a fair probe of the child that it went through. This returns that child's
+// position and the rest, or none if the top was a leaf or no longer has as many children.
+pub fn Trail.below(take self, child_count: Size) -> (Size, Trail)? {
+  step = @top().step
+  if step.child_count != child_count { return none }
+
+  chosen = try step.chosen
+  var marks = take @marks
+  _ = marks.pop()
+  (chosen, Trail { marks })
+}
+
 fn Trail.top(self) -> Mark { @marks[@marks.size - 1] }

@@ -56,6 +56,30 @@ test "a probe that runs out of budget goes on in the next call" {
   expect survey.probe_results(root) == ProbeResults { count: 1, mean: 1023.0, spread: 1023.0 }
 }
 
+test "a probe outlives the visit to its branch, until exact counts replace it" {
+  var survey = Survey<Text>.new("top"), draws: List<u64> = [0, 1, 1]
+  survey.probe_branch(root, 5, lopsided, () => draws.remove(0))
+
+  [leaf, fork] = survey.visit(root, lopsided) else panic("the top has two children")
+  expect survey.probe_results(leaf)?.mean == 10.0 and survey.probe_results(fork)?.mean == 20_100.0
+  expect survey.probe_results(root) is none and survey.report().total == 20_111.0
+
+  [light, heavy] = survey.visit(fork, lopsided) else panic("the fork has two children")
+  expect survey.probe_results(light) is none and survey.probe_results(heavy)?.mean == 10_000.0
+  expect survey.report().total == 20_111.0
+
+  _ = survey.visit(light, lopsided)
+  expect survey.report().total == 11_111.0
+}
+
+test "probes are dropped if their node has gained or lost children since" {
+  var survey = Survey<Int>.new(3)
+  survey.probe_branch(root, 40, binary, () => 1)
+  child_count = each(0, 1, 3)
+  found = survey.visit(root, _ => Listing<Int> { children: List.filled(child_count, 0) })
+  expect found.all(branch => survey.probe_results(branch) is none)
+}
+
 test "a branch that the walk has passed can't be probed" {
   var survey = Survey<Int>.new(3)
   survey.probe_branch(root, 1, binary, () => 0)
