@@ -8,7 +8,7 @@ pub module
 part probing
 
 import ./estimator/branch as branches
-import ./estimator/frontier { Frontier }
+import ./estimator/frontier { Estimate, Frontier }
 import ./estimator/trail { Step }
 
 // What a node adds to the tree's size, in the caller's own unit, such as bytes.
@@ -28,6 +28,7 @@ pub data Report {
   seen: Weight,    // The exact size of what the walk has visited.
   remaining: F64,  // The estimated size of all the waiting branches.
   total: F64,      // The sum of those two.
+  spread: F64,     // The standard error of `remaining`. It's infinity if there's nothing to go on.
 }
 
 pub type Refusal = not_waiting | too_heavy
@@ -152,10 +153,17 @@ fn Survey.pass(edit self, branch: Branch, weight: Weight, children: [Branch]) {
 pub fn Survey.report(self) -> Report {
   claim result.seen == @seen
   claim result.remaining >= 0.0 and result.total >= F64(@seen)
-  claim if @is_done() { result.remaining == 0.0 and result.total == F64(@seen) }
+  claim if @is_done() {
+    result.remaining == 0.0 and result.spread == 0.0 and result.total == F64(@seen)
+  }
 
-  remaining = if @is_done() { 0.0 } else { @frontier.remaining() }
-  Report { seen: @seen, remaining, total: F64(@seen) + remaining }
+  remaining = if @is_done() { Estimate {} } else { @frontier.remaining() }
+  Report {
+    seen: @seen,
+    remaining: remaining.size,
+    total: F64(@seen) + remaining.size,
+    spread: remaining.error,
+  }
 }
 
 // Whether the walk has visited or skipped a branch.

@@ -9,6 +9,9 @@ import ./profile { Profile }
 import ./sample { Sample }
 import ./trail { Step, Trail }
 
+// A size and its standard error.
+pub data Estimate { size: Amount = 0.0, error: Amount = 0.0 }
+
 // Each list has an item for every depth that has been reached.
 pub type Frontier { levels: List<Level> = [], profiles: List<Profile> = [] }
 
@@ -45,18 +48,24 @@ pub fn Frontier.estimates_of(self, branch: Branch) -> Sample? {
   @levels[branch.depth].estimates_of(branch)
 }
 
-pub fn Frontier.remaining(self) -> Amount {
-  var remaining: Amount = 0.0
-  @each_level((level, typical_size) => remaining += level.remaining(typical_size))
-  remaining
+pub fn Frontier.remaining(self) -> Estimate {
+  var estimate = Estimate {}
+  @each_level((level, typical_size) => {
+    estimate.size += level.remaining(typical_size)
+    estimate.error = estimate.error.hypot(level.error(typical_size))
+  })
+
+  // Branches at a depth that neither the walk nor a probe has explored could hold anything.
+  if @profiles.last() is some(deepest) and deepest.is_empty() { estimate.error = F64.infinity() }
+  estimate
 }
 
-// Visits the levels, deepest first, each with the size that the profiles suggest for its branches.
+// Visits each level that has branches, with the size that the profiles suggest for one of them.
 fn Frontier.each_level(self, visit: fn(Level, Amount)) {
   var typical_size: Amount = 0.0
   for depth, level in reverse @levels {
     typical_size = @profiles[depth].typical_size(typical_size)
-    visit(level, typical_size)
+    if not level.is_empty() { visit(level, typical_size) }
   }
 }
 

@@ -3,6 +3,7 @@ import ./branch { Branch }
 import ./findings { Findings }
 import ./sample { Sample }
 import ./summary_list { Summary, SummaryList }
+import ./tally { Tally }
 import ./trail { Trail }
 
 // The branches that are waiting at one depth. The probed ones are a sample that stands for the
@@ -13,20 +14,9 @@ pub type Level {
   tallies: SummaryList<Tally> = SummaryList.new(),  // One for each entry of probed, in its order.
 }
 
-// Sums up some probed branches. `sizes` has one amount for each, which is the mean of its probes.
-type Tally { sizes: Sample }
-
-Tally is Summary {
-  fn empty() -> Tally { Tally { sizes: Sample.empty() } }
-
-  fn merged(self, other: Tally) -> Tally { Tally { sizes: @sizes.merged(other.sizes) } }
-}
-
-fn Tally.new(findings: Findings) -> Tally {
-  Tally { sizes: Sample.single(findings.estimates.mean) }
-}
-
 pub fn Level.new() -> Level { Level {} }
+
+pub fn Level.is_empty(self) -> Bool { @unprobed.is_empty() and @probed.is_empty() }
 
 pub fn Level.add(edit self, branch: Branch) { @unprobed.add(branch) }
 
@@ -55,6 +45,17 @@ pub fn Level.estimates_of(self, branch: Branch) -> Sample? { @probed.get(branch)
 
 pub fn Level.remaining(self, typical_size: Amount) -> Amount {
   times(@branch_count(), @sizes(typical_size).mean)
+}
+
+// The standard error of `remaining`, as for a sample in two stages: only some branches are probed,
+// and only some paths in each. A branch with one probe is taken to be off by as much as the
+// branches differ from each other.
+pub fn Level.error(self, typical_size: Amount) -> Amount {
+  if @probed.is_empty() { return @remaining(typical_size) }
+
+  tally = @tallies.total()
+  between = times(F64(@unprobed.size + tally.unmeasured).sqrt(), tally.sizes.deviation())
+  (@branch_count() / F64(@probed.size)).sqrt() * between.hypot(tally.error)
 }
 
 // The sizes of the probed branches. While there are none, the typical size stands in for one.

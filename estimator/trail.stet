@@ -3,8 +3,9 @@ import ./amount { Amount, times }
 // What a probe found at one node, and the position of the child that it went on to.
 pub data Step { weight: Int, child_count: Size, chosen: Size? }
 
-// A step, with Knuth's estimate of the branch that starts there.
-type Mark { step: Step, size: Amount }
+// A step, with Knuth's estimate of the branch that starts there, and whether the probe had a choice
+// anywhere in that branch.
+type Mark { step: Step, size: Amount, has_fork: Bool }
 
 // The path of a probe that reached a leaf. The leaf comes first, so that the top is cheap to
 // remove.
@@ -13,10 +14,11 @@ pub type Trail { marks: List<Mark> } where not marks.is_empty()
 pub fn Trail.new(steps: [Step]) -> Trail {
   require not steps.is_empty()
 
-  var marks = List<Mark>(), size: Amount = 0.0
+  var marks = List<Mark>(), size: Amount = 0.0, has_fork = false
   for step in reverse steps {
     size = F64(step.weight) + times(F64(step.child_count), size)
-    marks.push(Mark { step, size })
+    has_fork = has_fork or step.child_count > 1
+    marks.push(Mark { step, size, has_fork })
   }
 
   Trail { marks }
@@ -24,6 +26,9 @@ pub fn Trail.new(steps: [Step]) -> Trail {
 
 // The size that the branch would have if each child were like the one that the probe chose.
 pub fn Trail.estimate(self) -> Amount { @top().size }
+
+// A probe that never had a choice has seen its whole branch.
+pub fn Trail.is_exact(self) -> Bool { not @top().has_fork }
 
 // The rest of a probe is a fair probe of the child that it went through. This returns that child's
 // position and the rest, or none if the top was a leaf or no longer has as many children.

@@ -1,0 +1,38 @@
+import random
+import treesize { Survey, root }
+import ./trees { binary, full, queens }
+
+test "the spread is infinite with nothing to go on, and zero once probes agree" {
+  var survey = Survey<Int>.new(3)
+  expect survey.report().spread == F64.infinity()
+  survey.probe_branch(root, 4, binary, () => 0)
+  expect survey.report().spread == 15.0
+  survey.probe_branch(root, 4, binary, () => 1)
+  expect survey.report().spread == 0.0
+}
+
+test "one probe is enough for a branch with no forks" {
+  var survey = Survey<Int>.new(3)
+  survey.probe_branch(root, 4, height => full(height, 1), () => 0)
+  expect survey.report().total == 4.0 and survey.report().spread == 0.0
+}
+
+test "the spread says how far estimates really fall from the truth" {
+  var rng = random.new(1), squared_errors = 0.0, squared_spreads = 0.0
+  branches_probed = each(5, 42)
+  for _ in 0..100 {
+    var survey = Survey<List<Int>>.new([]), waiting = survey.visit(root, eight_queens)
+    waiting = waiting.flat_map(branch => survey.visit(branch, eight_queens))
+    for branch in rng.sample(waiting, branches_probed) {
+      survey.probe_branch(branch, 12, eight_queens, () => rng.next())
+    }
+
+    report = survey.report()
+    squared_errors += (report.total - 2057.0).powi(2)
+    squared_spreads += report.spread.powi(2)
+  }
+
+  expect 0.75 < (squared_errors / squared_spreads).sqrt() < 1.25
+}
+
+fn eight_queens(placed: List<Int>) -> treesize.Listing<List<Int>> { queens(placed, 8) }
