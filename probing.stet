@@ -12,9 +12,39 @@ pub data ProbeResults {
 // A probe that's partway down, with the node that it will list next.
 type Descent<Node: Owned> { steps: List<Step>, next: Node }
 
-// Probes one waiting branch until `list` has been called `budget` times, and returns the number of
-// calls. A probe that the budget cuts short goes on in a later call, since dropping it would favor
-// short paths. If `list` fails, only the probe that was under way is lost.
+// Returns the waiting branch that most needs another probe, or none if probes have seen the whole
+// of every one. The random number chooses among branches that have had no probe.
+pub fn Survey.neediest(self, random: u64) -> Branch? {
+  claim if result is some(branch) { @is_waiting(branch) }
+
+  branch = try @frontier.neediest(random)
+  if not @is_waiting(branch) { panic("the frontier has only waiting branches") }
+  branch
+}
+
+// Probes the neediest branches. It calls `list` at most `budget` times, and returns the number of
+// calls, which is fewer only if there's nothing left to learn. A probe that the budget cuts short
+// goes on in a later call, since dropping it would favor short paths. If `list` fails, only the
+// probe that was under way is lost.
+pub fn Survey.probe<Node: Owned, E>(
+  edit self,
+  budget: Budget,
+  list: fn(Node) -> Listing<Node> fails E,
+  random: fn() -> u64,
+) -> ignorable Int fails E {
+  claim list_for_probe.calls.size <= budget
+  claim if succeeds { result == list_for_probe.calls.size }
+  claim @has_same_walk(old self)
+
+  for spent in 0..budget {
+    branch = @interrupted_branch() else @neediest(random()) else return spent
+    @descend(branch, list, random)
+  }
+
+  budget
+}
+
+// Does the same for one waiting branch of the caller's choice.
 pub fn Survey.probe_branch<Node: Owned, E>(
   edit self,
   branch: Branch,
@@ -28,14 +58,22 @@ pub fn Survey.probe_branch<Node: Owned, E>(
   claim @has_same_walk(old self)
 
   if not @is_waiting(branch) { fail Refusal.not_waiting }
-  for _ in 0..budget { @descend(branch, list, random) }
+  for spent in 0..budget {
+    if @frontier.findings(branch) is some(findings) and findings.is_exact { return spent }
+    @descend(branch, list, random)
+  }
+
   budget
 }
 
 // Returns none if the branch isn't waiting, or no probe of it has reached a leaf.
 pub fn Survey.probe_results(self, branch: Branch) -> ProbeResults? {
-  estimates = try @frontier.estimates_of(branch)
+  estimates = (try @frontier.findings(branch)).estimates
   ProbeResults { count: estimates.count, mean: estimates.mean, spread: estimates.deviation() }
+}
+
+fn Survey.interrupted_branch(self) -> Branch? {
+  if @descents.is_empty() { none } else { @descents.key_at(0) }
 }
 
 // Takes one step of a branch's probe, starting one if none is under way.
@@ -77,11 +115,4 @@ fn list_for_probe<Node: Owned, E>(
   list: fn(Node) -> Listing<Node> fails E,
 ) -> Listing<Node> fails E {
   list(node)
-}
-
-// A remainder also suits generators that fill only 32 bits. Its bias is far below a probe's noise.
-fn pick(count: Size, random: u64) -> Size {
-  require count > 0
-
-  Int(random % u64(count))
 }

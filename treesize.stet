@@ -9,7 +9,7 @@ part probing
 
 import ./estimator/branch as branches
 import ./estimator/frontier { Estimate, Frontier }
-import ./estimator/trail { Step }
+import ./estimator/trail { Step, pick }
 
 // What a node adds to the tree's size, in the caller's own unit, such as bytes.
 pub type Weight = Int where it >= 0

@@ -24,4 +24,16 @@ pub fn Findings.error(self) -> Amount? {
   @estimates.deviation() / F64(@estimates.count).sqrt()
 }
 
+// How much another probe would help. It falls faster with each probe than the error does, because a
+// branch that has looked small may hide most of the tree, and has to get its turn.
+pub fn Findings.need(self) -> Amount {
+  count = F64(@estimates.count)
+  if @is_exact { 0.0 } else { doubt(@estimates) / (count * (count + 1.0)) }
+}
+
+// How far off one of some estimates may be. Their mean counts too, since estimates that agree may
+// all have missed something, and the 1 keeps a branch in the running where they found no weight at
+// all.
+pub fn doubt(estimates: Sample) -> Amount { 1.0 + estimates.mean + estimates.deviation() }
+
 pub fn Findings.into_trails(take self) -> List<Trail> { @trails }

@@ -4,9 +4,9 @@
 
 import ./amount { Amount }
 import ./branch { Branch }
+import ./findings { Findings }
 import ./level { Level }
 import ./profile { Profile }
-import ./sample { Sample }
 import ./trail { Step, Trail }
 
 // A size and its standard error.
@@ -44,8 +44,8 @@ pub fn Frontier.record(edit self, branch: Branch, steps: [Step]) {
   @levels[branch.depth].record(branch, Trail(steps))
 }
 
-pub fn Frontier.estimates_of(self, branch: Branch) -> Sample? {
-  @levels[branch.depth].estimates_of(branch)
+pub fn Frontier.findings(self, branch: Branch) -> read Findings? {
+  @levels[branch.depth].findings(branch)
 }
 
 pub fn Frontier.remaining(self) -> Estimate {
@@ -55,9 +55,27 @@ pub fn Frontier.remaining(self) -> Estimate {
     estimate.error = estimate.error.hypot(level.error(typical_size))
   })
 
-  // Branches at a depth that neither the walk nor a probe has explored could hold anything.
-  if @profiles.last() is some(deepest) and deepest.is_empty() { estimate.error = F64.infinity() }
+  if @unexplored_level() is not none { estimate.error = F64.infinity() }
   estimate
+}
+
+pub fn Frontier.neediest(self, random: u64) -> Branch? {
+  if @unexplored_level() is some(level) { return level.neediest(F64.infinity(), random) }
+
+  var greatest_need = 0.0, neediest: Branch? = none
+  @each_level((level, typical_size) => {
+    need = level.need(typical_size)
+    if need > greatest_need {
+      (greatest_need, neediest) = (need, level.neediest(typical_size, random))
+    }
+  })
+
+  neediest
+}
+
+// Branches at a depth that neither the walk nor a probe has explored could hold anything.
+fn Frontier.unexplored_level(self) -> read Level? {
+  if (try @profiles.last()).is_empty() { @levels.last() } else { none }
 }
 
 // Visits each level that has branches, with the size that the profiles suggest for one of them.

@@ -1,10 +1,10 @@
 import ./amount { Amount, times }
 import ./branch { Branch }
-import ./findings { Findings }
+import ./findings { Findings, doubt }
 import ./sample { Sample }
 import ./summary_list { Summary, SummaryList }
 import ./tally { Tally }
-import ./trail { Trail }
+import ./trail { Trail, pick }
 
 // The branches that are waiting at one depth. The probed ones are a sample that stands for the
 // rest.
@@ -38,10 +38,10 @@ pub fn Level.record(edit self, branch: Branch, take trail: Trail) {
   position = @position(branch)
   edit findings = @probed.value_at(position)
   findings.add(trail)
-  @tallies.set(position, Tally(findings))
+  @tallies.set(position, Tally(branch, findings))
 }
 
-pub fn Level.estimates_of(self, branch: Branch) -> Sample? { @probed.get(branch)?.estimates }
+pub fn Level.findings(self, branch: Branch) -> read Findings? { @probed.get(branch) }
 
 pub fn Level.remaining(self, typical_size: Amount) -> Amount {
   times(@branch_count(), @sizes(typical_size).mean)
@@ -56,6 +56,24 @@ pub fn Level.error(self, typical_size: Amount) -> Amount {
   tally = @tallies.total()
   between = times(F64(@unprobed.size + tally.unmeasured).sqrt(), tally.sizes.deviation())
   (@branch_count() / F64(@probed.size)).sqrt() * between.hypot(tally.error)
+}
+
+// How much a probe of the level's neediest branch would help.
+pub fn Level.need(self, typical_size: Amount) -> Amount {
+  // Each probed branch stands for this many, so its error counts that many times.
+  influence = @branch_count() / F64(max(@probed.size, 1))
+  influence * max(@unprobed_need(typical_size), @tallies.total().need)
+}
+
+// Unprobed branches are equally needy. One is drawn at random, to keep the sample fair.
+pub fn Level.neediest(self, typical_size: Amount, random: u64) -> Branch? {
+  tally = @tallies.total()
+  if @unprobed_need(typical_size) <= tally.need { return tally.neediest }
+  @unprobed.key_at(pick(@unprobed.size, random))
+}
+
+fn Level.unprobed_need(self, typical_size: Amount) -> Amount {
+  if @unprobed.is_empty() { 0.0 } else { doubt(@sizes(typical_size)) }
 }
 
 // The sizes of the probed branches. While there are none, the typical size stands in for one.

@@ -43,3 +43,11 @@ pub fn Trail.below(take self, child_count: Size) -> (Size, Trail)? {
 }
 
 fn Trail.top(self) -> Mark { @marks[@marks.size - 1] }
+
+// Picks a position. A remainder also suits generators that fill only 32 bits. Its bias is far below
+// a probe's noise.
+pub fn pick(count: Size, random: u64) -> Size {
+  require count > 0
+
+  Int(random % u64(count))
+}
