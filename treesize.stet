@@ -7,6 +7,7 @@ pub module
 
 part probing
 
+import ./display/progress { Meter }
 import ./estimator/branch as branches
 import ./estimator/frontier { Estimate, Frontier }
 import ./estimator/trail { Step, pick }
@@ -23,12 +24,16 @@ pub data Listing<Node: Owned> { children: List<Node>, weight: Weight = 1 }
 // Stands for a node and everything below it. Use it only with the survey that it came from.
 pub type Branch = branches.Branch
 
+// How far a walk has come, for display. It prints as "42.17%".
+pub type Progress = progress.Progress
+
 // Sizes are in nodes, or in the unit of the listings' weights.
 pub data Report {
   seen: Weight,    // The exact size of what the walk has visited.
   remaining: F64,  // The estimated size of all the waiting branches.
   total: F64,      // The sum of those two.
   spread: F64,     // The standard error of `remaining`. It's infinity if there's nothing to go on.
+  progress: Progress,
 }
 
 pub type Refusal = not_waiting | too_heavy
@@ -49,11 +54,15 @@ pub type Survey<Node: Owned> {
   descents: Map<Branch, Descent<Node>> = Map(),
   next_number: Int,
   frontier: Frontier,
+  meter: Meter = Meter(),
   pub readonly seen: Weight = 0,
 }
   claim every branch, _ in @waiting { branch.number < @next_number }
   // A probe that was cut short is dropped when the walk reaches its branch.
   claim every branch, _ in @descents { @waiting.has(branch) }
+  // Progress never reaches completion early, or moves backward.
+  claim if @meter.shown.is_complete() { @waiting.is_empty() }
+  claim every pub method { @meter.shown.hundredths >= old @meter.shown.hundredths }
 
 // The branch that's the whole tree, where every walk starts.
 pub const root: Branch = branches.root
@@ -118,6 +127,8 @@ pub fn Survey.skip(edit self, branch: Branch) fails Refusal {
 }
 
 fn Survey.add_children(edit self, parent: Branch, take children: List<Node>) -> List<Branch> {
+  proved require @is_waiting(parent)
+
   claim every branch: Branch {
     @is_waiting(branch) == (result.has(branch) or (old self).is_waiting(branch))
   }
@@ -150,19 +161,28 @@ fn Survey.pass(edit self, branch: Branch, weight: Weight, children: [Branch]) {
 }
 
 // Says how far the walk has come. It takes time in proportion to the greatest depth reached.
-pub fn Survey.report(self) -> Report {
-  claim result.seen == @seen
+pub fn Survey.report(edit self) -> Report {
+  claim result.seen == @seen and @has_same_walk(old self)
+  claim result.progress == @meter.shown and result.progress.is_complete() == @is_done()
   claim result.remaining >= 0.0 and result.total >= F64(@seen)
   claim if @is_done() {
     result.remaining == 0.0 and result.spread == 0.0 and result.total == F64(@seen)
   }
 
   remaining = if @is_done() { Estimate {} } else { @frontier.remaining() }
+  if @is_done() {
+    @meter.finish()
+  } else if remaining.error.is_finite() {
+    // Progress can't be taken back, so it doesn't move on an estimate with nothing to go on.
+    @meter.advance(@seen, remaining.size)
+  }
+
   Report {
     seen: @seen,
     remaining: remaining.size,
     total: F64(@seen) + remaining.size,
     spread: remaining.error,
+    progress: @meter.shown,
   }
 }
 

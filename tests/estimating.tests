@@ -28,3 +28,21 @@ test "weights are estimated in place of nodes, and a skipped branch weighs nothi
   survey.skip(files[1])
   expect survey.report().remaining == 500.0
 }
+
+test "progress waits while there's nothing to go on, and then counts the work so far" {
+  var survey = Survey<Int>.new(99), branch = root
+  for _ in 0..25 {
+    branch = survey.visit(branch, height => full(height, 1))[0]
+    expect "{survey.report().progress}" == "0.00%"
+  }
+
+  survey.probe(75, height => full(height, 1), () => 0)
+  expect "{survey.report().progress}" == "25.00%"
+}
+
+test "a walk that sees nothing still completes" {
+  var survey = Survey<Int>.new(0)
+  expect not survey.report().progress.is_complete()
+  survey.skip(root)
+  expect survey.report().progress.is_complete() and survey.report().total == 0.0
+}
