@@ -1,5 +1,6 @@
-import treesize { Listing, Survey, root }
-import ./trees { binary, full }
+import random
+import treesize { Branch, Listing, Survey, root }
+import ./trees { binary, full, queens }
 
 test "with no probes, the part already walked stands in for the rest" {
   var survey = Survey<Int>.new(5), stack = [root].list()
@@ -45,4 +46,20 @@ test "a walk that sees nothing still completes" {
   expect not survey.report().progress.is_complete()
   survey.skip(root)
   expect survey.report().progress.is_complete() and survey.report().total == 0.0
+}
+
+test "progress follows a real search closely, depth first or breadth first" {
+  is_depth_first = each(true, false)
+  var survey = Survey<List<Int>>.new([]), rng = random.new(each(0..3)), queue = Deque<Branch>()
+  queue.push_back(root)
+  survey.probe(200, placed => queens(placed, 9), () => rng.next())
+  while (if is_depth_first { queue.pop_back() } else { queue.pop_front() }) is some(branch) {
+    for child in survey.visit(branch, placed => queens(placed, 9)) { queue.push_back(child) }
+    if survey.seen % 20 != 0 { continue }
+
+    survey.probe(1, placed => queens(placed, 9), () => rng.next())
+    expect (survey.report().progress.out_of(100) - survey.seen * 100 / 8394).abs() <= 10
+  }
+
+  expect survey.report().total == 8394.0
 }

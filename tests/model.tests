@@ -1,0 +1,116 @@
+// Runs any mix of calls on any small tree, and checks the rules against a plain record of the walk.
+import random
+import treesize { Branch, Listing, Report, Survey, root }
+
+// Nodes are numbered from the root, and each later one hangs under an earlier one.
+type Tree { parents: List<Int?>, weights: List<Int> }
+
+fn Tree.new(root_weight: u32, others: [(u8, u32)]) -> Tree {
+  var tree = Tree { parents: [none], weights: [Int(root_weight)] }
+  for (pick, weight) in others {
+    tree.parents.push(Int(pick) % tree.parents.size)
+    tree.weights.push(weight)
+  }
+
+  tree
+}
+
+fn Tree.list(self, node: Int) -> Listing<Int> {
+  nodes = List.filled_by(@parents.size, number => number)
+  Listing<Int> { children: nodes.filter(child => @parents[child] == node), weight: @weights[node] }
+}
+
+// A pick chooses among the waiting branches.
+type Call = visit(pick: u8) | skip(pick: u8) | probe(budget: u8) | probe_one(pick: u8, budget: u8)
+
+type Walk {
+  survey: Survey<Int>,
+  waiting: List<(Branch, Int)>,
+  visited: List<Int> = [],
+  shown: Int = 0,
+}
+
+fn Walk.make(edit self, call: Call, tree: Tree, edit rng: random.Rng) {
+  var listed = List<Int>()
+  match call {
+    :visit(pick) => {
+      (branch, node) = @waiting.remove(Int(pick) % @waiting.size)
+      found = @survey.visit(branch, at => tree.list(at))
+      for position, child in tree.list(node).children { @waiting.push((found[position], child)) }
+      @visited.push(node)
+    }
+    :skip(pick) => @survey.skip(@waiting.remove(Int(pick) % @waiting.size).0)
+    :probe(budget) => {
+      spent = @survey.probe(budget, at => noted(tree, at, edit listed), () => rng.next())
+      expect spent == listed.size and spent <= budget
+      expect spent == budget or @survey.neediest(0) is none
+    }
+    :probe_one(pick, budget) => {
+      (branch, node) = @waiting[Int(pick) % @waiting.size]
+      spent =
+        @survey.probe_branch(branch, budget, at => noted(tree, at, edit listed), () => rng.next())
+      expect spent == listed.size and spent <= budget
+      expect listed.all(at => tree.is_within(at, node))
+    }
+  }
+
+  expect listed.all(node => not @visited.has(node) and @is_still_to_come(tree, node))
+}
+
+fn noted(tree: Tree, node: Int, edit listed: List<Int>) -> Listing<Int> {
+  listed.push(node)
+  tree.list(node)
+}
+
+fn Tree.is_within(self, node: Int, top: Int) -> Bool {
+  node == top or (@parents[node] is some(parent) and @is_within(parent, top))
+}
+
+fn Walk.is_still_to_come(self, tree: Tree, node: Int) -> Bool {
+  @waiting.any(((_, top)) => tree.is_within(node, top))
+}
+
+fn Walk.check(edit self, tree: Tree, draw: u64) {
+  report = @survey.report()
+  seen = @visited.sum(node => tree.weights[node])
+  expect report.seen == seen and report.total >= F64(seen) and report.spread >= 0.0
+  expect report.progress.hundredths >= @shown
+  expect report.progress.is_complete() == @waiting.is_empty()
+  if @waiting.is_empty() { expect report.total == F64(seen) }
+  @shown = report.progress.hundredths
+
+  if @survey.neediest(draw) is some(neediest) {
+    expect @waiting.any(((branch, _)) => branch == neediest)
+  } else {
+    // With nothing left to learn, the estimate has to be right.
+    var remaining = 0
+    for node, weight in tree.weights {
+      if @is_still_to_come(tree, node) { remaining += weight }
+    }
+
+    expect report.remaining.is_near(F64(remaining), 0.01) and report.spread == 0.0
+  }
+}
+
+test "the rules hold after every call" (
+  root_weight: u32,
+  others: List<(u8, u32)>,
+  calls: List<Call>,
+  seed: u8,
+) {
+  tree = Tree(root_weight, others)
+  var walk = Walk { survey: Survey<Int>.new(0), waiting: [(root, 0)] }, rng = random.new(seed)
+  for call in calls {
+    if walk.waiting.is_empty() { break }
+    walk.make(call, tree, edit rng)
+    walk.check(tree, rng.next())
+  }
+
+  while not walk.waiting.is_empty() {
+    walk.make(:probe(u8(rng.below(4))), tree, edit rng)
+    walk.make(:visit(u8(rng.below(256))), tree, edit rng)
+    walk.check(tree, rng.next())
+  }
+
+  walk.make(:probe(9), tree, edit rng)
+}
