@@ -133,7 +133,10 @@ fn Survey.add_children(edit self, parent: Branch, take children: List<Node>) -> 
     @is_waiting(branch) == (result.has(branch) or (old self).is_waiting(branch))
   }
 
-  claim every branch in result { branch.number >= old @next_number }
+  claim every at, branch in result {
+    branch.number == old @next_number + at and identical(@node(branch), (old children).get(at))
+  }
+
   claim result.size == (old children).size and @next_number == old @next_number + result.size
 
   var found = List<Branch>()
@@ -142,7 +145,11 @@ fn Survey.add_children(edit self, parent: Branch, take children: List<Node>) -> 
       @is_waiting(branch) == (found.has(branch) or (old self).is_waiting(branch))
     }
 
-    invariant every branch in found { branch.number >= old @next_number }
+    invariant every earlier, branch in found {
+      branch.number == old @next_number + earlier
+        and identical(@node(branch), (old children).get(earlier))
+    }
+
     invariant found.size == at and @next_number == old @next_number + at
 
     below = branches.child_of(parent, @next_number)
@@ -195,3 +202,6 @@ pub spec fn Survey.has_passed(self, branch: Branch) -> Bool {
 pub spec fn Survey.has_same_walk(self, other: Survey<Node>) -> Bool {
   @seen == other.seen and @next_number == other.next_number and identical(@waiting, other.waiting)
 }
+
+// The progress in the latest report, in hundredths of a percent.
+pub spec fn Survey.last_shown(self) -> Int { @meter.shown.hundredths }

@@ -1,0 +1,120 @@
+// Laws about the caller's own closures, and about several calls in a row. This file is only here
+// for its proofs, and the package's users can't import it.
+import ./treesize { Branch, Budget, Listing, Report, Survey }
+
+// Anything that a caller can do to a survey.
+pub type Call =
+  | visit(Branch, Listing<Int>)
+  | skip(Branch)
+  | probe(Budget)
+  | probe_branch(Branch, Budget)
+  | report
+
+// Makes a call, and returns the weight of the node that it visited, or 0.
+fn make(
+  edit survey: Survey<Int>,
+  call: Call,
+  list: fn(Int) -> Listing<Int>,
+  random: fn() -> u64,
+) -> Int {
+  claim survey.seen == old survey.seen + result
+  claim survey.last_shown() >= (old survey).last_shown()
+  claim every branch: Branch {
+    if (old survey).has_passed(branch) { survey.has_passed(branch) }
+  }
+
+  match call {
+    :visit(branch, listing) => {
+      _ = survey.visit(branch, _ => listing) catch _ { return 0 }
+      return listing.weight
+    }
+    :skip(branch) => survey.skip(branch) catch _ {}
+    :probe(budget) => _ = survey.probe(budget, list, random)
+    :probe_branch(branch, budget) => _ = survey.probe_branch(branch, budget, list, random) catch _ {
+      0
+    }
+    :report => _ = survey.report()
+  }
+
+  0
+}
+
+// Whatever happens between two reports, progress doesn't move backward.
+pub fn report_twice(
+  edit survey: Survey<Int>,
+  calls: [Call],
+  list: fn(Int) -> Listing<Int>,
+  random: fn() -> u64,
+) -> (Report, Report) {
+  claim result.1.progress.hundredths >= result.0.progress.hundredths
+
+  first = survey.report()
+  for call in calls {
+    invariant survey.last_shown() >= first.progress.hundredths
+
+    _ = make(edit survey, call, list, random)
+  }
+
+  (first, survey.report())
+}
+
+// The total is never below the caller's own count, and equals it once progress is complete.
+pub fn count_alongside(
+  top: Int,
+  calls: [Call],
+  list: fn(Int) -> Listing<Int>,
+  random: fn() -> u64,
+) -> (Report, Int) {
+  claim result.0.seen == result.1 and result.0.total >= F64(result.1)
+  claim if result.0.progress.is_complete() { result.0.total == F64(result.1) }
+
+  var survey = Survey<Int>.new(top), count = 0
+  for call in calls {
+    invariant survey.seen == count
+
+    count += make(edit survey, call, list, random)
+  }
+
+  (survey.report(), count)
+}
+
+// Each child waits as a new branch of its own, so the walk can't end while one is left.
+pub fn visit_once(edit survey: Survey<Int>, branch: Branch, listing: Listing<Int>) -> List<Branch> {
+  claim succeeds
+    == ((old survey).is_waiting(branch) and old survey.seen + listing.weight <= Int.max_value())
+  claim if succeeds {
+    result.size == listing.children.size and every at, child in result {
+      not (old survey).is_waiting(child)
+        and survey.node(child) == listing.children[at]
+        and not result[..at].has(child)
+    }
+  }
+
+  survey.visit(branch, _ => listing)
+}
+
+// The budget limits the calls that the caller's closure really gets.
+pub fn count_listings(
+  edit survey: Survey<Int>,
+  chosen: Branch?,
+  budget: Budget,
+  list: fn(Int) -> Listing<Int>,
+  random: fn() -> u64,
+) -> Int {
+  claim if succeeds { result <= budget }
+
+  var count = 0
+  if chosen is some(branch) {
+    survey.probe_branch(branch, budget, node => {
+      count += 1
+      list(node)
+    }, random)
+  } else {
+    survey.probe(budget, node => {
+      count += 1
+      list(node)
+    }, random)
+  }
+
+  count
+}
