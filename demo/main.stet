@@ -1,0 +1,66 @@
+// Counts everything below a folder, and reports its progress as it goes.
+import io
+import random
+import ../treesize { Listing, Report, Survey, root }
+
+// After a first look, probes add one listing to every ten of the walk's.
+const first_budget = 200
+const folders_per_report = 100
+const budget_per_report = 10
+
+// Only folders are nodes, so that a probe doesn't end at the first file that it meets. Each weighs
+// as much as it has entries.
+fn list_folder(folder: Path) -> Listing<Path> {
+  entries = io.list(folder)
+  var children = List<Path>()
+  for entry in entries {
+    if entry.stat.kind is :folder { children.push("{folder}/{entry.name}") }
+  }
+
+  Listing { children, weight: entries.size }
+}
+
+// Probes have to see the tree that the walk will, in which an unreadable folder counts for nothing.
+fn peek(folder: Path) -> Listing<Path> {
+  list_folder(folder) catch _ { Listing { children: [], weight: 0 } }
+}
+
+fn show(report: Report) {
+  estimate = "{report.remaining.to_fixed(0)} ± {report.spread.to_fixed(0)}"
+  Console.print("{report.progress}: {report.seen} entries seen, {estimate} to go")
+}
+
+// Returns whether every folder could be read.
+fn scan(top: Path) -> Bool {
+  var survey = Survey<Path>.new(top), rng = random.new(1)
+  survey.probe(first_budget, peek, () => rng.next())
+
+  var stack = [root].list(), folders = 0, is_whole = true
+  while stack.pop() is some(branch) {
+    subfolders = survey.visit(branch, list_folder) catch io.Error(failure) {
+      Log.line("skipped {failure}")
+      survey.skip(branch)
+      is_whole = false
+      continue
+    }
+
+    stack.append(subfolders)
+    folders += 1
+    if folders % folders_per_report == 0 {
+      survey.probe(budget_per_report, peek, () => rng.next())
+      show(survey.report())
+    }
+  }
+
+  show(survey.report())
+  is_whole
+}
+
+fn main() -> u8 {
+  [folder] = Env.args() else {
+    Log.line("usage: demo FOLDER")
+    return 2
+  }
+
+  if scan("{folder}") { 0 } else { 1 }
+}
