@@ -2,6 +2,10 @@ import ./amount { Amount }
 import ./sample { Sample }
 import ./trail { Trail }
 
+// Every probe counts in its branch's estimate, but only this many are kept for the branch's
+// children, or hours of probing would fill the memory.
+const max_trails = 256
+
 // What the probes of one branch found.
 pub type Findings {
   pub readonly estimates: Sample,
@@ -14,7 +18,7 @@ pub fn Findings.new() -> Findings { Findings { estimates: Sample.empty() } }
 pub fn Findings.add(edit self, take trail: Trail) {
   @estimates = @estimates.merged(Sample.single(trail.estimate()))
   @is_exact = trail.is_exact()
-  @trails.push(trail)
+  if @trails.size < max_trails { @trails.push(trail) }
 }
 
 // The standard error of the probes' mean, or none if there are too few to show it.

@@ -72,6 +72,14 @@ test "a probe outlives the visit to its branch, until exact counts replace it" {
   expect survey.report().total == 11_111.0
 }
 
+test "every probe counts, but only 256 are kept for a branch's children" {
+  var survey = Survey<Int>.new(2)
+  survey.probe_branch(root, 3 * 1000, binary, () => 0)
+  expect survey.probe_results(root)?.count == 1000
+  found = survey.visit(root, binary)
+  expect survey.probe_results(found[0])?.count == 256
+}
+
 test "probes are dropped if their node has gained or lost children since" {
   var survey = Survey<Int>.new(3)
   survey.probe_branch(root, 40, binary, () => 1)
