@@ -83,6 +83,7 @@ pub fn Survey.is_waiting(self, branch: Branch) -> Bool { @waiting.has(branch) }
 pub fn Survey.is_done(self) -> Bool {
   claim result == every branch: Branch { not @is_waiting(branch) }
 
+  prove if not @waiting.is_empty() { @is_waiting(@waiting.key_at(0)) }
   @waiting.is_empty()
 }
 
