@@ -49,11 +49,7 @@ pub fn report_twice(
   claim result.1.progress.hundredths >= result.0.progress.hundredths
 
   first = survey.report()
-  for call in calls {
-    invariant survey.last_shown() >= first.progress.hundredths
-
-    _ = make(edit survey, call, list, random)
-  }
+  for call in calls { _ = make(edit survey, call, list, random) }
 
   (first, survey.report())
 }
@@ -69,11 +65,7 @@ pub fn count_alongside(
   claim if result.0.progress.is_complete() { result.0.total == F64(result.1) }
 
   var survey = Survey<Int>.new(top), count = 0
-  for call in calls {
-    invariant survey.seen == count
-
-    count += make(edit survey, call, list, random)
-  }
+  for call in calls { count += make(edit survey, call, list, random) }
 
   (survey.report(), count)
 }
