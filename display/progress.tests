@@ -19,6 +19,10 @@ test "when the estimate drops, progress catches up evenly" {
   expect shown_after([(100, 900.0), (110, 20.0), (120, 10.0)]) == ["10.00%", "40.00%", "70.00%"]
 }
 
+test "after waiting, progress goes on from where it stood" {
+  expect shown_after([(50, 50.0), (60, 940.0), (70, 30.0)]) == ["50.00%", "50.00%", "62.50%"]
+}
+
 test "an estimate that dips for a moment doesn't throw progress ahead" {
   expect shown_after([(100, 900.0), (101, 99.0), (200, 800.0)]) == ["10.00%", "10.90%", "20.00%"]
 }

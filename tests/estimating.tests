@@ -1,6 +1,6 @@
 import random
 import treesize { Branch, Listing, Survey, root }
-import ./trees { binary, full, queens }
+import ./trees { binary, full, opened, queens }
 
 test "with no probes, the part already walked stands in for the rest" {
   var survey = Survey<Int>.new(5), stack = [root].list()
@@ -28,6 +28,15 @@ test "weights are estimated in place of nodes, and a skipped branch weighs nothi
   expect survey.report().remaining == 1500.0
   survey.skip(files[1])
   expect survey.report().remaining == 500.0
+}
+
+test "what a probe found at a depth stands in for the unprobed branches there" {
+  var (survey, found) = opened([2, 2])
+  survey.probe_branch(found[0], 3, height => Listing { ..full(height, 3), weight: 10 }, () => 0)
+  _ = survey.visit(found[1], binary)
+
+  // The probed branch has 13 nodes that weigh 10. Each of the other's two children is taken for 4.
+  expect survey.report().remaining == 130.0 + 2.0 * 40.0
 }
 
 test "progress waits while there's nothing to go on, and then counts the work so far" {

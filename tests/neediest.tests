@@ -1,13 +1,6 @@
 import random
-import treesize { Branch, Listing, Survey, root }
-import ./trees { binary, full }
-
-// Returns a survey whose root has been visited, and the branches for its children.
-fn opened(children: [Int]) -> (Survey<Int>, List<Branch>) {
-  var survey = Survey<Int>.new(0)
-  found = survey.visit(root, _ => Listing<Int> { children })
-  (survey, found)
-}
+import treesize { Listing }
+import ./trees { binary, full, opened }
 
 test "a branch with no probe is needier than one like it that has some" {
   var (survey, found) = opened([3, 3, 3])
@@ -23,6 +16,25 @@ test "a large branch is needier than a small one, but the small one gets its tur
   expect survey.neediest(0) == found[1]
   survey.probe_branch(found[1], 8 * 10, binary, () => 0)
   expect survey.neediest(0) == found[0]
+}
+
+test "a depth's need grows with the number of branches that each probed one stands for" {
+  // One branch of 15 nodes waits at depth 1, and a few of 3 nodes at depth 2.
+  (small_ones, neediest_depth) = each((2, 1), (3, 2))
+  var (survey, found) = opened([3, 2])
+  deeper = survey.visit(found[1], height => full(height, small_ones))
+  survey.probe_branch(found[0], 4, binary, () => 0)
+  survey.probe_branch(deeper[0], 2, binary, () => 0)
+
+  // The large one needs (1 + 15 + 15) / 2, and an unprobed small one 1 + 3 + 3 for each of them.
+  expect survey.neediest(0)?.depth == neediest_depth
+}
+
+test "a branch at a depth that nothing has explored is needier than a huge one" {
+  var (survey, found) = opened([1, 1])
+  _ = survey.visit(found[0], _ => Listing<Int> { children: [0, 0], weight: 1_000_000 })
+  expect survey.neediest(0)?.depth == 2 and survey.neediest(1)?.depth == 2
+  expect survey.neediest(0) != survey.neediest(1)
 }
 
 // Node -1 has two equal leaves, and node -2 has two unequal ones of the same total weight.

@@ -1,6 +1,6 @@
 import random
 import treesize { Listing, ProbeResults, Survey, root }
-import ./trees { binary, queens }
+import ./trees { binary, full, opened, queens }
 
 // The weights add up to 11,111.
 fn lopsided(name: Text) -> Listing<Text> {
@@ -54,6 +54,24 @@ test "a probe that runs out of budget goes on in the next call" {
   }
 
   expect survey.probe_results(root) == ProbeResults { count: 1, mean: 1023.0, spread: 1023.0 }
+}
+
+test "a probe that was cut short goes on, whatever happens in other branches" {
+  var (survey, found) = opened([3, 3])
+  survey.probe_branch(found[0], 3, binary, () => 0)
+  match each("visit", "skip", "probe") {
+    "visit" => _ = survey.visit(found[1], binary)
+    "skip" => survey.skip(found[1])
+    else => _ = survey.probe_branch(found[1], 2, binary, () => 0)
+  }
+
+  survey.probe_branch(found[0], 1, binary, () => 0)
+  expect survey.probe_results(found[0])?.mean == 15.0
+}
+
+test "a branch with no forks is probed only once" {
+  var survey = Survey<Int>.new(3)
+  expect survey.probe_branch(root, 100, height => full(height, 1), () => 0) == 4
 }
 
 test "a probe outlives the visit to its branch, until exact counts replace it" {

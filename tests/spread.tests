@@ -1,6 +1,6 @@
 import random
-import treesize { Survey, root }
-import ./trees { binary, full, queens }
+import treesize { Listing, Survey, root }
+import ./trees { binary, full, opened, queens }
 
 test "the spread is infinite with nothing to go on, and zero once probes agree" {
   var survey = Survey<Int>.new(3)
@@ -15,6 +15,20 @@ test "one probe is enough for a branch with no forks" {
   var survey = Survey<Int>.new(3)
   survey.probe_branch(root, 4, height => full(height, 1), () => 0)
   expect survey.report().total == 4.0 and survey.report().spread == 0.0
+}
+
+test "a guess that rests on no probe is taken to be off by its own size" {
+  var (survey, found) = opened([0, 0, 0, 0])
+  _ = survey.visit(found[0], _ => Listing<Int> { children: [], weight: 500 })
+  expect survey.report().remaining == 1500.0 and survey.report().spread == 1500.0
+}
+
+test "the errors at different depths combine as independent ones do" {
+  var (survey, found) = opened([1, 2])
+  deeper = survey.visit(found[1], height => full(height, 1))[0]
+  survey.probe_branch(found[0], 2, height => full(height, 2), () => 0)
+  survey.probe_branch(deeper, 2, height => full(height, 3), () => 0)
+  expect survey.report().remaining == 3.0 + 4.0 and survey.report().spread == 5.0
 }
 
 test "the spread says how far estimates really fall from the truth" {
@@ -35,4 +49,4 @@ test "the spread says how far estimates really fall from the truth" {
   expect 0.75 < (squared_errors / squared_spreads).sqrt() < 1.25
 }
 
-fn eight_queens(placed: List<Int>) -> treesize.Listing<List<Int>> { queens(placed, 8) }
+fn eight_queens(placed: List<Int>) -> Listing<List<Int>> { queens(placed, 8) }

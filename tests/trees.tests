@@ -1,5 +1,12 @@
 // Trees for the tests to walk.
-import treesize { Listing }
+import treesize { Branch, Listing, Survey, root }
+
+// Returns a survey whose root has been visited, and the branches for its children.
+pub fn opened(children: [Int]) -> (Survey<Int>, List<Branch>) {
+  var survey = Survey<Int>.new(0)
+  found = survey.visit(root, _ => Listing<Int> { children })
+  (survey, found)
+}
 
 // Lists a node of a full tree, in which a node is known by its height above the leaves.
 pub fn full(height: Int, width: Size) -> Listing<Int> {
