@@ -1,6 +1,7 @@
 # Notes
 
 ## Open questions about the spec
+- **How is the total exact above 2^53, where a float skips whole numbers?** `exact_total()` gives it as an Int. The field `total` stays a float, since estimates outgrow an Int and callers already use it, and is rounded up if no float holds the count. Making that field itself exact would mean changing its type, or refusing such weights.
 - **What does a budget count?** Nodes that probes list, since a listing is what costs the caller time. It's given to each call, and isn't saved up.
 - **"Nodes or weight": one, or both at once?** One. Each node has a weight, which is 1 unless the caller gives another.
 - **What's "the spread among probes"?** For one branch, the standard deviation of its probes. For the whole walk, the standard error that the probes' disagreement gives the remaining size.

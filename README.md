@@ -42,7 +42,7 @@ You describe your tree with a function, `list`, that turns a node into a `Listin
 | `visit(branch, list)` | Counts a waiting branch's top node, and returns a branch for each child. |
 | `skip(branch)` | Leaves a waiting branch out, as when a search prunes it. |
 | `probe(budget, list, random)` | Probes the neediest branches, listing at most `budget` nodes, and returns how many it listed. A probe that's cut short goes on in the next call. |
-| `report()` | Returns what's `seen`, the estimated `remaining` and `total`, their `spread` (a standard error), and the `progress`. |
+| `report()` | Returns what's `seen`, the estimated `remaining` and `total`, their `spread` (a standard error), and the `progress`. Once the walk ends, its `exact_total()` is the total as an Int. |
 | `neediest(random_number)` | Returns the waiting branch that most needs another probe: a large one, with few probes or probes that disagree. |
 | `probe_branch(branch, budget, list, random)` | Probes a waiting branch that you choose. |
 | `probe_results(branch)` | Returns the `count`, `mean` and `spread` (a standard deviation) of one branch's probes. |
@@ -56,23 +56,26 @@ Visiting, skipping or probing a branch that isn't waiting fails with `:not_waiti
 ## What to expect
 - Probe before you start and as you go, listing about one node for every 10 or 20 that you visit. With no probes, a depth-first walk is estimated from the part already walked, but a breadth-first one shows no progress until its last level.
 - Probes can miss a huge branch that hides among small ones. The estimate and its spread are then both too low, until a probe or the walk finds it.
-- Estimates are floats, so they reach 1e308, and beyond that are infinity. `seen` is an exact Int. Above 2^53, `total` is only as exact as a float can be.
+- Estimates are floats, so they reach 1e308, and beyond that are infinity. `seen` and `exact_total()` are exact Ints. `total` is a float, so if a walk ends on a count above 2^53 that no float holds, `total` is the next float up.
 - A visit takes 0.1 to 1 microsecond, apart from your `list`. A report, or choosing where to probe, takes time in proportion to the tree's depth. Memory grows with that depth and the number of waiting branches.
 
 ## What's proved
 These hold for any sequence of calls. The proofs are checked for nodes of type Int (proved.stet).
 - `seen` is the sum of the visited nodes' weights. No branch is counted twice, and probes count nothing.
-- Every child of a visited node waits until it's visited or skipped, and the walk is done just when no branch waits. The total is then `seen`.
+- Every child of a visited node waits until it's visited or skipped, and the walk is done just when no branch waits.
+- `exact_total()` is none until the walk is done, and is then `seen`. So is `total`, if that's below 2^53.
+- `total` is the float sum of `seen` and `remaining`, unless `seen` is 2^53 or more and that sum rounds to below it.
 - Progress never moves backward, and is complete just when the walk is done. Only then does `out_of` fill a bar.
 - A probe starts or goes on only in a waiting branch, and a visited or skipped branch never waits again.
 - A call that probes never calls `list` more often than its budget.
 
 ## What's checked on every call
-- No estimate is negative or NaN. From that, it's proved that the total is never below `seen`.
+- No estimate is negative or NaN. From that, it's proved that the total is never below `seen`, at any size and with no rounding in the comparison.
 - The neediest branch is a waiting one.
 
 ## What's only tested
 - That each node a probe lists really lies inside a waiting branch, on generated trees and walks.
 - The estimates, the spread and the choice of the neediest branch, against hand-worked cases and searches of known size.
+- That a total which had to be rounded up goes only to the next float.
 - That progress keeps close to the truth, and how it prints.
 - Trees that are a million nodes wide or 100,000 deep (test/large.stet).

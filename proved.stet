@@ -54,15 +54,19 @@ pub fn report_twice(
   (first, survey.report())
 }
 
-// The total is never below the caller's own count, and equals it once progress is complete.
+// The total is never below the caller's own count, and equals it once progress is complete. They're
+// compared as whole numbers, since turning a large count into a float would round it.
 pub fn count_alongside(
   top: Int,
   calls: [Call],
   list: fn(Int) -> Listing<Int>,
   random: fn() -> u64,
 ) -> (Report, Int) {
-  claim result.0.seen == result.1 and result.0.total >= F64(result.1)
-  claim if result.0.progress.is_complete() { result.0.total == F64(result.1) }
+  claim result.0.seen == result.1 and result.0.total.to_int_clamped() >= result.1
+  claim if result.0.progress.is_complete() { result.0.exact_total() == result.1 }
+  claim if result.0.progress.is_complete() and result.1 < 1 << 53 {
+    result.0.total == F64(result.1) and result.0.total.to_int() == result.1
+  }
 
   var survey = Survey<Int>.new(top), count = 0
   for call in calls { count += make(edit survey, call, list, random) }

@@ -10,6 +10,7 @@ part probing
 import ./display/progress { Meter }
 import ./estimator/branch as branches
 import ./estimator/frontier { Estimate, Frontier }
+import ./estimator/total { exact_limit, is_at_least, total_of }
 import ./estimator/trail { Step, pick }
 
 // What a node adds to the tree's size, in the caller's own unit, such as bytes.
@@ -31,9 +32,15 @@ pub type Progress = progress.Progress
 pub data Report {
   seen: Weight,    // The exact size of what the walk has visited.
   remaining: F64,  // The estimated size of all the waiting branches.
-  total: F64,      // The sum of those two.
+  total: F64,      // The sum of those two, rounded to a float that's never below `seen`.
   spread: F64,     // The standard error of `remaining`. It's infinity if there's nothing to go on.
   progress: Progress,
+}
+
+// The size of the whole tree, or none until the walk ends. Above 2^53, `total` may be too coarse
+// to hold it.
+pub fn Report.exact_total(self) -> Weight? {
+  if @progress.is_complete() { @seen } else { none }
 }
 
 pub type Refusal = not_waiting | too_heavy
@@ -172,9 +179,15 @@ fn Survey.pass(edit self, branch: Branch, weight: Weight, children: [Branch]) {
 pub fn Survey.report(edit self) -> Report {
   claim result.seen == @seen and @has_same_walk(old self)
   claim result.progress == @meter.shown and result.progress.is_complete() == @is_done()
-  claim result.remaining >= 0.0 and result.total >= F64(@seen)
+  claim result.remaining >= 0.0 and is_at_least(result.total, @seen)
+  claim if @seen < exact_limit or is_at_least(F64(@seen) + result.remaining, @seen) {
+    result.total == F64(@seen) + result.remaining
+  }
+
   claim if @is_done() {
-    result.remaining == 0.0 and result.spread == 0.0 and result.total == F64(@seen)
+    result.remaining == 0.0 and result.spread == 0.0 and result.exact_total() == @seen
+  } else {
+    result.exact_total() is none
   }
 
   remaining = if @is_done() { Estimate {} } else { @frontier.remaining() }
@@ -188,7 +201,7 @@ pub fn Survey.report(edit self) -> Report {
   Report {
     seen: @seen,
     remaining: remaining.size,
-    total: F64(@seen) + remaining.size,
+    total: total_of(@seen, remaining.size),
     spread: remaining.error,
     progress: @meter.shown,
   }

@@ -44,3 +44,22 @@ test "a weight that would overflow the count is refused" {
   expect survey.visit(leaf, binary) fails :too_heavy
   expect survey.is_waiting(leaf) and survey.seen == Int.max_value()
 }
+
+test "a count that no float holds is never understated, and ends exact" {
+  (weight, total) = each(
+    (9_007_199_254_740_991, 9_007_199_254_740_991.0),
+    (9_007_199_254_740_992, 9_007_199_254_740_992.0),
+    (9_007_199_254_740_993, 9_007_199_254_740_994.0),
+    (9_007_199_254_740_995, 9_007_199_254_740_996.0),
+    (Int.max_value() - 1023, 9_223_372_036_854_774_784.0),
+    (Int.max_value() - 1022, 9_223_372_036_854_775_808.0),
+    (Int.max_value(), 9_223_372_036_854_775_808.0),
+  )
+
+  var survey = Survey<Int>.new(1)
+  leaf = survey.visit(root, _ => Listing<Int> { children: [0], weight })[0]
+  survey.probe(1, _ => Listing<Int> { children: [], weight: 0 }, () => 0)
+  expect survey.report().total == total and survey.report().exact_total() is none
+  survey.skip(leaf)
+  expect survey.report().total == total and survey.report().exact_total() == weight
+}
