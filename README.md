@@ -66,6 +66,7 @@ These hold for any sequence of calls. The proofs are checked for nodes of type I
 - `exact_total()` is none until the walk is done, and is then `seen`. So is `total`, if that's below 2^53.
 - `total` is the float sum of `seen` and `remaining`, unless `seen` is 2^53 or more and that sum rounds to below it.
 - Progress never moves backward, and is complete just when the walk is done. Only then does `out_of` fill a bar.
+- The same holds for the text: it reads as exactly that progress, and is `100.00%` just when the walk is done.
 - A probe starts or goes on only in a waiting branch, and a visited or skipped branch never waits again.
 - A call that probes never calls `list` more often than its budget.
 
@@ -77,5 +78,5 @@ These hold for any sequence of calls. The proofs are checked for nodes of type I
 - That each node a probe lists really lies inside a waiting branch, on generated trees and walks.
 - The estimates, the spread and the choice of the neediest branch, against hand-worked cases and searches of known size.
 - That a total which had to be rounded up goes only to the next float.
-- That progress keeps close to the truth, and how it prints.
+- That progress keeps close to the truth.
 - Trees that are a million nodes wide or 100,000 deep (test/large.stet).

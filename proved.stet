@@ -1,5 +1,6 @@
 // Laws about the caller's own closures, and about several calls in a row. This file is only here
 // for its proofs, and the package's users can't import it.
+import ./display/progress { hundredths_in }
 import ./treesize { Branch, Budget, Listing, Report, Survey }
 
 // Anything that a caller can do to a survey.
@@ -52,6 +53,22 @@ pub fn report_twice(
   for call in calls { _ = make(edit survey, call, list, random) }
 
   (first, survey.report())
+}
+
+// The same goes for the printed text, which is "100.00%" just when the walk is done.
+pub fn print_twice(
+  edit survey: Survey<Int>,
+  calls: [Call],
+  list: fn(Int) -> Listing<Int>,
+  random: fn() -> u64,
+) -> (Text, Text) {
+  claim hundredths_in(result.0) is some(first)
+    and hundredths_in(result.1) is some(second)
+    and first <= second <= 10_000
+  claim (result.1 == "100.00%") == survey.is_done()
+
+  (first, second) = report_twice(edit survey, calls, list, random)
+  ("{first.progress}", "{second.progress}")
 }
 
 // The total is never below the caller's own count, and equals it once progress is complete. They're

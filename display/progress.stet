@@ -10,7 +10,21 @@ pub type Progress { pub readonly hundredths: Hundredths }
 pub Progress is Ordered
 
 pub Progress is Shown {
-  fn text(self) -> Text { "{@hundredths / 100}.{(@hundredths % 100).zero_pad(2)}%" }
+  fn text(self) -> Text {
+    // The text is never rounded up, so it shows completion only when that's reached.
+    claim (result == "100.00%") == @is_complete()
+    claim hundredths_in(result) == @hundredths
+
+    "{@hundredths / 100}.{(@hundredths % 100).zero_pad(2)}%"
+  }
+}
+
+// Reads a text such as "42.17%" as its reader would, or returns none if it has another form.
+pub spec fn hundredths_in(text: [u8]) -> Int? {
+  point = text.size - 4
+  if point < 1 or text[point] != '.' or text[point + 3] != '%' { return none }
+  whole = try text[..point].parse_digits(10)
+  whole * 100 + try text[point + 1..point + 3].parse_digits(10)
 }
 
 pub fn Progress.is_complete(self) -> Bool { @hundredths == complete }

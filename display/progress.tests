@@ -36,6 +36,13 @@ test "no estimate completes the bar, or spoils later ones" {
   expect shown_after([(0, 0.0), (1, F64.infinity()), (2, 0.0)]) == ["0.00%", "0.00%", "99.99%"]
 }
 
+test "progress prints with two decimals, and is ordered as it reads" {
+  rising = [0, 7, 70, 905, 1000, 9999, 10_000].map(hundredths => Progress { hundredths })
+  expect rising.map(progress => "{progress}")
+    == ["0.00%", "0.07%", "0.70%", "9.05%", "10.00%", "99.99%", "100.00%"]
+  expect rising.is_sorted() and rising[0] < rising[1]
+}
+
 test "a bar's last cell is filled only on completion" {
   var meter = Meter()
   meter.advance(1_000_000, 1.0)
