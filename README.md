@@ -67,7 +67,8 @@ These hold for any sequence of calls. The proofs are checked for nodes of type I
 - `total` is the float sum of `seen` and `remaining`, unless `seen` is 2^53 or more and that sum rounds to below it.
 - Progress never moves backward, and is complete just when the walk is done. Only then does `out_of` fill a bar.
 - The same holds for the text: it reads as exactly that progress, and is `100.00%` just when the walk is done.
-- A probe starts or goes on only in a waiting branch, and a visited or skipped branch never waits again.
+- Each node that a probe lists lies inside a waiting branch, which for `probe_branch` is the one that you chose. It's never a node that you've visited, or one inside a branch that you've finished or skipped, even if listings fail or the tree changes. This is proved of trees in which a node is known by its path from the top (laws/finished.stet).
+- A visited or skipped branch never waits again. Visiting or skipping it leaves the other branches' nodes, and their cut-short probes, as they were.
 - A call that probes never calls `list` more often than its budget.
 
 ## What's checked on every call
@@ -75,7 +76,6 @@ These hold for any sequence of calls. The proofs are checked for nodes of type I
 - The neediest branch is a waiting one.
 
 ## What's only tested
-- That each node a probe lists really lies inside a waiting branch, on generated trees and walks.
 - The estimates, the spread and the choice of the neediest branch, against hand-worked cases and searches of known size.
 - That a total which had to be rounded up goes only to the next float.
 - That progress keeps close to the truth.

@@ -116,3 +116,6 @@ fn list_for_probe<Node: Owned, E>(
 ) -> Listing<Node> fails E {
   list(node)
 }
+
+// The node that a branch's probe will list next, or none if no probe of it was cut short.
+pub spec fn Survey.paused_at(self, branch: Branch) -> Node? { @descents.get(branch)?.next }

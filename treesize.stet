@@ -114,6 +114,8 @@ pub fn Survey.visit<Node: Owned, E>(
     }
   }
 
+  claim @keeps_others(branch, old self)
+
   Listing { children, weight } = list(@node(branch) else fail Refusal.not_waiting)
   @seen = @seen.checked_add(weight) else fail Refusal.too_heavy
   found = @add_children(branch, children)
@@ -130,6 +132,8 @@ pub fn Survey.skip(edit self, branch: Branch) fails Refusal {
     other == branch or @is_waiting(other) == (old self).is_waiting(other)
   }
 
+  claim @keeps_others(branch, old self)
+
   if not @is_waiting(branch) { fail :not_waiting }
   @pass(branch, 0, [])
 }
@@ -145,6 +149,7 @@ fn Survey.add_children(edit self, parent: Branch, take children: List<Node>) -> 
     branch.number == old @next_number + at and identical(@node(branch), (old children).get(at))
   }
 
+  claim every branch, node in old @waiting { identical(@node(branch), some(node)) }
   claim result.size == (old children).size and @next_number == old @next_number + result.size
 
   var found = List<Branch>()
@@ -158,6 +163,7 @@ fn Survey.add_children(edit self, parent: Branch, take children: List<Node>) -> 
         and identical(@node(branch), (old children).get(earlier))
     }
 
+    invariant every branch, node in old @waiting { identical(@node(branch), some(node)) }
     invariant found.size == at and @next_number == old @next_number + at
 
     below = branches.child_of(parent, @next_number)
@@ -215,6 +221,16 @@ pub spec fn Survey.has_passed(self, branch: Branch) -> Bool {
 // Whether two surveys have counted the same weight, and have the same branches waiting.
 pub spec fn Survey.has_same_walk(self, other: Survey<Node>) -> Bool {
   @seen == other.seen and @next_number == other.next_number and identical(@waiting, other.waiting)
+}
+
+// Whether each other branch that was waiting still has its node, and any probe that was cut short.
+pub spec fn Survey.keeps_others(self, branch: Branch, before: Survey<Node>) -> Bool {
+  every other: Branch {
+    if other != branch {
+      identical(@descents.get(other), before.descents.get(other))
+        and (not before.is_waiting(other) or identical(@node(other), before.node(other)))
+    }
+  }
 }
 
 // The progress in the latest report, in hundredths of a percent.
