@@ -60,7 +60,7 @@ Visiting, skipping or probing a branch that isn't waiting fails with `:not_waiti
 - A visit takes 0.1 to 1 microsecond, apart from your `list`. A report, or choosing where to probe, takes time in proportion to the tree's depth. Memory grows with that depth and the number of waiting branches.
 
 ## What's proved
-These hold for any sequence of calls. The proofs are checked for nodes of type Int (proved.stet).
+These hold for any sequence of calls, in which any listing may fail. The proofs are checked for nodes of type Int (proved.stet).
 - `seen` is the sum of the visited nodes' weights. No branch is counted twice, and probes count nothing.
 - Every child of a visited node waits until it's visited or skipped, and the walk is done just when no branch waits.
 - `exact_total()` is none until the walk is done, and is then `seen`. So is `total`, if that's below 2^53.
@@ -69,7 +69,7 @@ These hold for any sequence of calls. The proofs are checked for nodes of type I
 - The same holds for the text: it reads as exactly that progress, and is `100.00%` just when the walk is done.
 - Each node that a probe lists lies inside a waiting branch, which for `probe_branch` is the one that you chose. It's never a node that you've visited, or one inside a branch that you've finished or skipped, even if listings fail or the tree changes. This is proved of trees in which a node is known by its path from the top (laws/finished.stet).
 - A visited or skipped branch never waits again. Visiting or skipping it leaves the other branches' nodes, and their cut-short probes, as they were.
-- A call that probes never calls `list` more often than its budget.
+- A call that probes never calls `list` more often than its budget, and returns the true number of calls.
 
 ## What's checked on every call
 - No estimate is negative or NaN. From that, it's proved that the total is never below `seen`, at any size and with no rounding in the comparison.

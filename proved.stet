@@ -3,19 +3,23 @@
 import ./display/progress { hundredths_in }
 import ./treesize { Branch, Budget, Listing, Report, Survey }
 
-// Anything that a caller can do to a survey.
+// Anything that a caller can do to a survey. Throughout, a listing that's none is one that fails.
 pub type Call =
-  | visit(Branch, Listing<Int>)
+  | visit(Branch, Listing<Int>?)
   | skip(Branch)
   | probe(Budget)
   | probe_branch(Branch, Budget)
   | report
 
+data Unreadable {}
+
+fn listed(take listing: Listing<Int>?) -> Listing<Int> { listing else fail Unreadable {} }
+
 // Makes a call, and returns the weight of the node that it visited, or 0.
 fn make(
   edit survey: Survey<Int>,
   call: Call,
-  list: fn(Int) -> Listing<Int>,
+  list: fn(Int) -> Listing<Int>?,
   random: fn() -> u64,
 ) -> Int {
   claim survey.seen == old survey.seen + result
@@ -26,13 +30,13 @@ fn make(
 
   match call {
     :visit(branch, listing) => {
-      _ = survey.visit(branch, _ => listing) catch _ { return 0 }
-      return listing.weight
+      _ = survey.visit(branch, _ => listed(listing)) catch _ { return 0 }
+      return listing?.weight else 0
     }
     :skip(branch) => survey.skip(branch) catch _ {}
-    :probe(budget) => _ = survey.probe(budget, list, random)
-    :probe_branch(branch, budget) => _ = survey.probe_branch(branch, budget, list, random) catch _ {
-      0
+    :probe(budget) => _ = survey.probe(budget, node => listed(list(node)), random) catch _ { 0 }
+    :probe_branch(branch, budget) => {
+      _ = survey.probe_branch(branch, budget, node => listed(list(node)), random) catch _ { 0 }
     }
     :report => _ = survey.report()
   }
@@ -44,7 +48,7 @@ fn make(
 pub fn report_twice(
   edit survey: Survey<Int>,
   calls: [Call],
-  list: fn(Int) -> Listing<Int>,
+  list: fn(Int) -> Listing<Int>?,
   random: fn() -> u64,
 ) -> (Report, Report) {
   claim result.1.progress.hundredths >= result.0.progress.hundredths
@@ -59,7 +63,7 @@ pub fn report_twice(
 pub fn print_twice(
   edit survey: Survey<Int>,
   calls: [Call],
-  list: fn(Int) -> Listing<Int>,
+  list: fn(Int) -> Listing<Int>?,
   random: fn() -> u64,
 ) -> (Text, Text) {
   claim hundredths_in(result.0) is some(first)
@@ -76,7 +80,7 @@ pub fn print_twice(
 pub fn count_alongside(
   top: Int,
   calls: [Call],
-  list: fn(Int) -> Listing<Int>,
+  list: fn(Int) -> Listing<Int>?,
   random: fn() -> u64,
 ) -> (Report, Int) {
   claim result.0.seen == result.1 and result.0.total.to_int_clamped() >= result.1
@@ -106,28 +110,34 @@ pub fn visit_once(edit survey: Survey<Int>, branch: Branch, listing: Listing<Int
   survey.visit(branch, _ => listing)
 }
 
-// The budget limits the calls that the caller's closure really gets.
+// The budget limits the calls that the caller's closure really gets, even if one of them fails.
+// Returns how many it got, and how many the survey said that it made, unless it failed.
 pub fn count_listings(
   edit survey: Survey<Int>,
   chosen: Branch?,
   budget: Budget,
-  list: fn(Int) -> Listing<Int>,
+  list: fn(Int) -> Listing<Int>?,
   random: fn() -> u64,
-) -> Int {
-  claim if succeeds { result <= budget }
+) -> (Int, Int?) {
+  claim result.0 <= budget
+  claim if result.1 is some(spent) { spent == result.0 }
 
   var count = 0
-  if chosen is some(branch) {
-    survey.probe_branch(branch, budget, node => {
-      count += 1
-      list(node)
-    }, random)
-  } else {
-    survey.probe(budget, node => {
-      count += 1
-      list(node)
-    }, random)
+  spent = {
+    if chosen is some(branch) {
+      survey.probe_branch(branch, budget, node => {
+        count += 1
+        listed(list(node))
+      }, random)
+    } else {
+      survey.probe(budget, node => {
+        count += 1
+        listed(list(node))
+      }, random)
+    }
+  } catch _ {
+    return (count, none)
   }
 
-  count
+  (count, spent)
 }
