@@ -78,5 +78,6 @@ These hold for any sequence of calls, in which any listing may fail. The proofs 
 ## What's only tested
 - The estimates, the spread and the choice of the neediest branch, against hand-worked cases and searches of known size.
 - That a total which had to be rounded up goes only to the next float.
+- All of the rules together, on generated walks in which listings fail and the tree changes (tests/model.tests).
 - That progress keeps close to the truth.
 - Trees that are a million nodes wide or 100,000 deep (test/large.stet).

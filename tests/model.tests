@@ -3,7 +3,15 @@ import random
 import treesize { Branch, Listing, Report, Survey, root }
 
 // Nodes are numbered from the root, and each later one hangs under an earlier one.
-type Tree { parents: List<Int?>, weights: List<Int> }
+type Tree {
+  parents: List<Int?>,
+  weights: List<Int>,
+  removed: Set<Int> = Set(),
+  unreadable: Set<Int> = Set(),
+  has_changed: Bool = false,
+}
+
+data Unreadable { node: Int }
 
 fn Tree.new(root_weight: u32, others: [(u8, u32)]) -> Tree {
   var tree = Tree { parents: [none], weights: [Int(root_weight)] }
@@ -16,8 +24,27 @@ fn Tree.new(root_weight: u32, others: [(u8, u32)]) -> Tree {
 }
 
 fn Tree.list(self, node: Int) -> Listing<Int> {
-  nodes = List.filled_by(@parents.size, number => number)
+  if @unreadable.has(node) { fail Unreadable { node } }
+  nodes = List.filled_by(@parents.size, number => number).filter(child => not @removed.has(child))
   Listing<Int> { children: nodes.filter(child => @parents[child] == node), weight: @weights[node] }
+}
+
+// What can happen to a node between two calls, whether or not the walk has passed it.
+type Change = gain_child | vanish | gain_weight | lock | unlock
+
+fn Tree.change(edit self, node: Int, change: Change) {
+  match change {
+    :gain_child => {
+      @parents.push(node)
+      @weights.push(1)
+    }
+    :vanish => @removed.add(node)
+    :gain_weight => @weights[node] += 1000
+    :lock => @unreadable.add(node)
+    :unlock => _ = @unreadable.swap_remove(node)
+  }
+
+  if change is not :lock | :unlock { @has_changed = true }
 }
 
 // A pick chooses among the waiting branches.
@@ -27,34 +54,56 @@ type Walk {
   survey: Survey<Int>,
   waiting: List<(Branch, Int)>,
   visited: List<Int> = [],
+  seen: Int = 0,
   shown: Int = 0,
 }
 
 fn Walk.make(edit self, call: Call, tree: Tree, edit rng: random.Rng) {
   var listed = List<Int>()
   match call {
-    :visit(pick) => {
-      (branch, node) = @waiting.remove(Int(pick) % @waiting.size)
-      found = @survey.visit(branch, at => tree.list(at))
-      for position, child in tree.list(node).children { @waiting.push((found[position], child)) }
-      @visited.push(node)
-    }
+    :visit(pick) => @visit(Int(pick) % @waiting.size, tree)
     :skip(pick) => @survey.skip(@waiting.remove(Int(pick) % @waiting.size).0)
     :probe(budget) => {
-      spent = @survey.probe(budget, at => noted(tree, at, edit listed), () => rng.next())
-      expect spent == listed.size and spent <= budget
-      expect spent == budget or @survey.neediest(0) is none
+      {
+        spent = @survey.probe(budget, at => noted(tree, at, edit listed), () => rng.next())
+        expect spent == listed.size and not tree.unreadable.has_any(Set.of(listed))
+        expect spent == budget or @survey.neediest(0) is none
+      } catch Unreadable(failure) {
+        expect listed.find(failure.node) == listed.size - 1
+      }
+
+      expect listed.size <= budget
     }
     :probe_one(pick, budget) => {
       (branch, node) = @waiting[Int(pick) % @waiting.size]
-      spent =
-        @survey.probe_branch(branch, budget, at => noted(tree, at, edit listed), () => rng.next())
-      expect spent == listed.size and spent <= budget
-      expect listed.all(at => tree.is_within(at, node))
+      {
+        spent =
+          @survey.probe_branch(branch, budget, at => noted(tree, at, edit listed), () => rng.next())
+        expect spent == listed.size and not tree.unreadable.has_any(Set.of(listed))
+      } catch Unreadable(failure) {
+        expect listed.find(failure.node) == listed.size - 1
+      }
+
+      expect listed.size <= budget and listed.all(at => tree.is_within(at, node))
     }
   }
 
   expect listed.all(node => not @visited.has(node) and @is_still_to_come(tree, node))
+}
+
+// A branch that can't be listed goes on waiting.
+fn Walk.visit(edit self, position: Size, tree: Tree) {
+  (branch, node) = @waiting[position]
+  if tree.unreadable.has(node) {
+    expect @survey.visit(branch, at => tree.list(at)) fails Unreadable { .. }
+    return
+  }
+
+  found = @survey.visit(branch, at => tree.list(at))
+  _ = @waiting.remove(position)
+  for at, child in tree.list(node).children { @waiting.push((found[at], child)) }
+  @visited.push(node)
+  @seen += tree.weights[node]
 }
 
 fn noted(tree: Tree, node: Int, edit listed: List<Int>) -> Listing<Int> {
@@ -72,15 +121,21 @@ fn Walk.is_still_to_come(self, tree: Tree, node: Int) -> Bool {
 
 fn Walk.check(edit self, tree: Tree, draw: u64) {
   report = @survey.report()
-  seen = @visited.sum(node => tree.weights[node])
-  expect report.seen == seen and report.total >= F64(seen) and report.spread >= 0.0
+  expect report.seen == @seen and report.total >= F64(@seen) and report.spread >= 0.0
+  expect report.total == F64(@seen) + report.remaining
   expect report.progress.hundredths >= @shown
   expect report.progress.is_complete() == @waiting.is_empty()
-  if @waiting.is_empty() { expect report.total == F64(seen) }
+  if @waiting.is_empty() {
+    expect report.total == F64(@seen) and report.exact_total() == @seen
+  }
+
+  expect @waiting.all(((branch, node)) => @survey.node(branch) == node)
   @shown = report.progress.hundredths
 
   if @survey.neediest(draw) is some(neediest) {
     expect @waiting.any(((branch, _)) => branch == neediest)
+  } else if tree.has_changed {
+    expect report.spread == 0.0
   } else {
     // With nothing left to learn, the estimate has to be right.
     var remaining = 0
@@ -109,6 +164,34 @@ test "the rules hold after every call" (
   while not walk.waiting.is_empty() {
     walk.make(:probe(u8(rng.below(4))), tree, edit rng)
     walk.make(:visit(u8(rng.below(256))), tree, edit rng)
+    walk.check(tree, rng.next())
+  }
+
+  walk.make(:probe(9), tree, edit rng)
+}
+
+test "the rules hold while listings fail and the tree changes" (
+  others: List<(u8, u32)>,
+  steps: List<(Call, u8, Change)>,
+  seed: u8,
+) {
+  var tree = Tree(1, others)
+  var walk = Walk { survey: Survey<Int>.new(0), waiting: [(root, 0)] }, rng = random.new(seed)
+  for (call, pick, change) in steps {
+    if walk.waiting.is_empty() { break }
+    walk.make(call, tree, edit rng)
+    walk.check(tree, rng.next())
+    tree.change(Int(pick) % tree.parents.size, change)
+  }
+
+  // From here on, each change falls between a probe and a visit. What's unreadable is skipped.
+  while not walk.waiting.is_empty() {
+    walk.make(:probe(u8(rng.below(8))), tree, edit rng)
+    tree.change(rng.below(tree.parents.size), Change.all[rng.below(Change.all.size)])
+    position = rng.below(min(walk.waiting.size, 256))
+    is_locked = tree.unreadable.has(walk.waiting[position].1)
+    walk.make(:visit(u8(position)), tree, edit rng)
+    if is_locked { walk.make(:skip(u8(position)), tree, edit rng) }
     walk.check(tree, rng.next())
   }
 
