@@ -16,6 +16,12 @@ pub type Findings {
 pub fn Findings.new() -> Findings { Findings { estimates: Sample.empty() } }
 
 pub fn Findings.add(edit self, take trail: Trail) {
+  // Earlier probes can only differ from one that saw the whole branch if the tree has changed. It
+  // won't be probed again, so they'd spoil an estimate that's reported as certain.
+  if trail.is_exact() and not (@is_exact and @estimates.mean == trail.estimate()) {
+    self = Findings()
+  }
+
   @estimates = @estimates.merged(Sample.single(trail.estimate()))
   @is_exact = trail.is_exact()
   if @trails.size < max_trails { @trails.push(trail) }

@@ -106,6 +106,25 @@ test "probes are dropped if their node has gained or lost children since" {
   expect found.all(branch => survey.probe_results(branch) is none)
 }
 
+test "a probe that sees the whole of a branch that has changed replaces the earlier ones" {
+  var survey = Survey<Int>.new(9)
+  survey.probe_branch(root, 20, binary, () => 0)
+
+  // The tree of 1,023 nodes has been emptied, so there's nothing more to probe.
+  expect survey.probe(100, _ => binary(0), () => 0) == 1
+  expect survey.report().remaining == 1.0 and survey.report().spread == 0.0
+}
+
+test "of the probes that saw a child whole, it inherits those that agree with the last" {
+  var survey = Survey<Int>.new(1)
+  for weight in [5, 7, 7] {
+    survey.probe_branch(root, 2, height => Listing { ..binary(height), weight }, () => 0)
+  }
+
+  child = survey.visit(root, binary)[0]
+  expect survey.probe_results(child) == ProbeResults { count: 2, mean: 7.0, spread: 0.0 }
+}
+
 test "a branch that the walk has passed can't be probed" {
   var survey = Survey<Int>.new(3)
   survey.probe_branch(root, 1, binary, () => 0)
