@@ -76,7 +76,7 @@ These hold for any sequence of calls, in which any listing may fail. The proofs 
 - The neediest branch is a waiting one.
 
 ## What's only tested
-- The estimates, the spread and the choice of the neediest branch, against hand-worked cases and searches of known size.
+- The estimates, the spread and the choice of the neediest branch, against hand-worked cases, searches of known size, and a plain estimator on generated walks (tests/plain_estimator.tests).
 - That a total which had to be rounded up goes only to the next float.
 - All of the rules together, on generated walks in which listings fail and the tree changes (tests/model.tests).
 - That progress keeps close to the truth.

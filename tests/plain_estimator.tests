@@ -1,0 +1,203 @@
+// Checks the estimates against a plain estimator, which keeps every node that has been met and
+// works each number out afresh by the textbook formulas.
+import random
+import treesize { Branch, Listing, Survey, root }
+
+// The position of each child on the way down from the top.
+type Place = List<Int>
+
+// What one listing found.
+data Sighting { place: Place, weight: Int, child_count: Size }
+
+// Each seed gives a different tree, up to four levels below its top.
+fn sight(place: Place, seed: Int) -> Sighting {
+  var number = seed
+  for position in place { number = number * 5 + position + 1 }
+  var rng = random.new(number)
+  child_count = if place.is_empty() { 4 } else if place.size < 4 { rng.below(4) } else { 0 }
+  Sighting { place, weight: rng.below(10), child_count }
+}
+
+fn Sighting.listing(self) -> Listing<Place> {
+  Listing { children: List.filled_by(@child_count, at => @place + [at]), weight: @weight }
+}
+
+fn mean(amounts: [F64]) -> F64 { amounts.sum() / F64(amounts.size) }
+
+fn deviation(amounts: [F64]) -> F64 {
+  if amounts.size == 1 { return amounts[0] }
+  (amounts.sum(amount => (amount - mean(amounts)).powi(2)) / F64(amounts.size - 1)).sqrt()
+}
+
+fn knuth(probe: [Sighting]) -> F64 {
+  var size = 0, paths = 1
+  for sighting in probe {
+    size += paths * sighting.weight
+    paths *= sighting.child_count
+  }
+
+  F64(size)
+}
+
+type Waiting {
+  branch: Branch,
+  place: Place,
+  probes: List<List<Sighting>> = [],
+  under_way: List<Sighting> = [],
+}
+
+fn Waiting.estimates(self) -> List<F64> { @probes.map(probe => knuth(probe)) }
+
+fn Waiting.is_exact(self) -> Bool { @probes.last() is some(probe) and has_no_fork(probe) }
+
+fn has_no_fork(probe: [Sighting]) -> Bool { probe.all(sighting => sighting.child_count < 2) }
+
+fn Waiting.add(edit self, probe: [Sighting]) {
+  if has_no_fork(probe) and not (@is_exact() and @estimates().last() == knuth(probe)) {
+    @probes = []
+  }
+
+  @probes.push(probe)
+}
+
+type Model { waiting: List<Waiting>, met: List<Sighting> = [] }
+
+// Takes a step of a probe, which has to start at a waiting branch or go on from its last node.
+fn Model.descend(edit self, sighting: Sighting) {
+  edit waiting = @waiting.first_where(it => sighting.place.first_items(it.place.size) == it.place)
+    else panic("a probe left the waiting branches")
+  if waiting.under_way.last() is some(parent) {
+    expect parent.listing().children.has(sighting.place)
+  } else {
+    expect sighting.place == waiting.place and not waiting.is_exact()
+  }
+
+  waiting.under_way.push(sighting)
+  if sighting.child_count > 0 { return }
+  probe = replace(edit waiting.under_way, [])
+  waiting.add(probe)
+  @met.extend(probe)
+}
+
+fn Model.pass(edit self, position: Size, sighting: Sighting, found: [Branch]) {
+  probes = @waiting.remove(position).probes
+  @met.push(sighting)
+  for at, branch in found {
+    var child = Waiting { branch, place: sighting.place + [at] }
+    for probe in probes {
+      if probe[0].child_count == found.size and probe[1].place == child.place {
+        child.add(probe[1..])
+      }
+    }
+
+    @waiting.push(child)
+  }
+}
+
+fn Model.typical_size(self, depth: Int) -> F64 {
+  met = @met.filter(sighting => sighting.place.size == depth)
+  if met.is_empty() { return 1.0 }
+  mean(met.map(it => F64(it.weight) + F64(it.child_count) * @typical_size(depth + 1)))
+}
+
+fn Model.is_unexplored(self, waiting: Waiting) -> Bool {
+  @met.all(sighting => sighting.place.size != waiting.place.size)
+}
+
+fn Model.level(self, depth: Int) -> List<Waiting> { @waiting.filter(it => it.place.size == depth) }
+
+// The sizes of a depth's probed branches, or else the typical size.
+fn Model.sizes(self, depth: Int) -> List<F64> {
+  probed = @level(depth).filter(it => not it.probes.is_empty())
+  if probed.is_empty() { [@typical_size(depth)] } else { probed.map(it => mean(it.estimates())) }
+}
+
+// How many branches each of those sizes stands for.
+fn Model.influence(self, depth: Int) -> F64 { F64(@level(depth).size) / F64(@sizes(depth).size) }
+
+// A branch's share of the variance of the remaining size.
+fn Model.variance(self, waiting: Waiting) -> F64 {
+  (depth, count) = (waiting.place.size, waiting.probes.size)
+  if waiting.is_exact() { return 0.0 }
+  if count < 2 { return @influence(depth) * deviation(@sizes(depth)).powi(2) }
+  @influence(depth) * deviation(waiting.estimates()).powi(2) / F64(count)
+}
+
+fn Model.need(self, waiting: Waiting) -> F64 {
+  (depth, count) = (waiting.place.size, waiting.probes.size)
+  if @is_unexplored(waiting) { return F64.infinity() }
+  if waiting.is_exact() { return 0.0 }
+  sizes = if count == 0 { @sizes(depth) } else { waiting.estimates() }
+  @influence(depth) * (1.0 + mean(sizes) + deviation(sizes)) / F64(max(count * (count + 1), 1))
+}
+
+fn Model.check(self, edit survey: Survey<Place>, draw: u64) {
+  report = survey.report()
+  expect report.remaining.is_near(@waiting.sum(it => mean(@sizes(it.place.size))), 1e-6)
+  if @waiting.any(it => @is_unexplored(it)) {
+    expect report.spread == F64.infinity()
+  } else {
+    expect report.spread.is_near(@waiting.sum(it => @variance(it)).sqrt(), 1e-6)
+  }
+
+  greatest_need = @waiting.map(it => @need(it)).max() else 0.0
+  neediest = survey.neediest(draw)
+  expect (neediest is none) == (greatest_need == 0.0)
+  for waiting in @waiting {
+    if waiting.branch == neediest { expect @need(waiting) >= greatest_need - 1e-6 }
+    results = survey.probe_results(waiting.branch)
+    expect (results?.count else 0) == waiting.probes.size
+    if results is some(found) {
+      expect found.mean.is_near(mean(waiting.estimates()), 1e-6)
+      expect found.spread.is_near(deviation(waiting.estimates()), 1e-6)
+    }
+  }
+}
+
+data Unreadable {}
+
+// Lists a node for a probe. One listing in 20 fails, which loses that probe alone.
+fn Model.list(edit self, place: Place, tree: Int, edit rng: random.Rng) -> Listing<Place> {
+  sighting = sight(place, tree)
+  if rng.below(20) == 0 {
+    for edit waiting in @waiting {
+      if place.first_items(waiting.place.size) == waiting.place { waiting.under_way = [] }
+    }
+
+    fail Unreadable {}
+  }
+
+  @descend(sighting)
+  sighting.listing()
+}
+
+// Too few probes are made here to reach the limit on those that a branch keeps for its children.
+test "the estimates, the spread and the neediest branch are a plain estimator's" (seed: u32) {
+  var survey = Survey<Place>.new([]), rng = random.new(seed), dice = random.new(Int(seed) + 1)
+  var model = Model { waiting: [Waiting { branch: root, place: [] }] }, tree = Int(seed)
+  for _ in 0..40 {
+    if model.waiting.is_empty() { break }
+    position = rng.below(model.waiting.size)
+    Waiting { branch, place, .. } = copy model.waiting[position]
+    budget = rng.below(10)
+    match rng.below(20) {
+      0 => tree += 1
+      1 => {
+        survey.skip(branch)
+        model.pass(position, Sighting { place, weight: 0, child_count: 0 }, [])
+      }
+      2..=9 => {
+        sighting = sight(place, tree)
+        model.pass(position, sighting, survey.visit(branch, _ => sighting.listing()))
+      }
+      10..=14 => {
+        survey.probe(budget, at => model.list(at, tree, edit rng), () => dice.next())
+      } catch Unreadable(_) {}
+      else => {
+        survey.probe_branch(branch, budget, at => model.list(at, tree, edit rng), () => dice.next())
+      } catch Unreadable(_) {}
+    }
+
+    model.check(edit survey, rng.next())
+  }
+}
