@@ -11,6 +11,10 @@ test "a level gives its memory back once the walk has emptied it" {
     frontier.record(child, [Step { weight: 1, child_count: 0, chosen: none }])
   }
 
-  for child in children { frontier.advance(child, 1, []) }
-  expect frontier.levels.all(level => level == Level())
+  width = each(0, 1)
+  for child in children {
+    frontier.advance(child, 1, List.filled(width, child_of(child, child.number + 100)))
+  }
+
+  expect frontier.levels[1] == Level()
 }

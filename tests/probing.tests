@@ -115,6 +115,13 @@ test "a probe that sees the whole of a branch that has changed replaces the earl
   expect survey.report().remaining == 1.0 and survey.report().spread == 0.0
 }
 
+test "earlier probes are replaced even if they gave the same size" {
+  var survey = Survey<Int>.new(1)
+  survey.probe_branch(root, 4, binary, () => 0)
+  survey.probe_branch(root, 1, _ => Listing<Int> { children: [], weight: 3 }, () => 0)
+  expect survey.probe_results(root)?.count == 1
+}
+
 test "of the probes that saw a child whole, it inherits those that agree with the last" {
   var survey = Survey<Int>.new(1)
   for weight in [5, 7, 7] {

@@ -1,4 +1,4 @@
-import treesize { Listing, Survey, root }
+import treesize { Listing, Refusal, Survey, root }
 import ./trees { binary }
 
 test "a walk counts each node once, and ends when no branch is waiting" {
@@ -28,6 +28,7 @@ test "a branch can't be visited or skipped twice" {
   expect survey.visit(branch, binary) fails :not_waiting
   expect survey.skip(branch) fails :not_waiting
   expect survey.seen == 1
+  expect "{Refusal.not_waiting}" == "that branch has already been visited or skipped"
 }
 
 data Unreadable {}
@@ -43,6 +44,7 @@ test "a weight that would overflow the count is refused" {
   leaf = survey.visit(root, _ => Listing<Int> { children: [0], weight: Int.max_value() })[0]
   expect survey.visit(leaf, binary) fails :too_heavy
   expect survey.is_waiting(leaf) and survey.seen == Int.max_value()
+  expect "{Refusal.too_heavy}" == "the weights add up to more than an Int can hold"
 }
 
 test "a count that no float holds is never understated, and ends exact" {
