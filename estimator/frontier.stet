@@ -49,7 +49,7 @@ pub fn Frontier.record(edit self, branch: Branch, steps: [Step]) {
 }
 
 pub fn Frontier.findings(self, branch: Branch) -> read Findings? {
-  @levels[branch.depth].findings(branch)
+  (try @levels.get(branch.depth)).findings(branch)
 }
 
 pub fn Frontier.remaining(self) -> Estimate {

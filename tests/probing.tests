@@ -139,6 +139,13 @@ test "a branch that the walk has passed can't be probed" {
   expect survey.probe_branch(root, 9, binary, () => 0) fails :not_waiting
 }
 
+test "a copy of a survey has no probes for a branch that was found after it was made" {
+  var survey = Survey<Int>.new(3)
+  earlier = copy survey
+  child = survey.visit(root, binary)[0]
+  expect not earlier.is_waiting(child) and earlier.probe_results(child) is none
+}
+
 data Unreadable {}
 
 test "a failed listing loses only the probe that was under way" {
