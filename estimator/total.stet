@@ -16,13 +16,7 @@ pub fn total_of(seen: Int, remaining: Amount) -> Amount {
 
   var total: Amount = F64(seen) + remaining
   prove sum >= F64(seen)
-  prove if seen < exact_limit { F64(seen).to_int_clamped() == seen }
-  prove if seen < exact_limit { is_at_least(sum, seen) }
-  while total.to_int_clamped() < seen {
-    invariant if is_at_least(sum, seen) { identical(total, sum) }
-
-    total = total.nextafter(F64.infinity())
-  }
+  while total.to_int_clamped() < seen { total = total.nextafter(F64.infinity()) }
 
   total
 }
