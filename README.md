@@ -60,7 +60,7 @@ Visiting, skipping or probing a branch that isn't waiting fails with `:not_waiti
 - A visit takes 0.1 to 1 microsecond, apart from your `list`. A report, or choosing where to probe, takes time in proportion to the tree's depth. Memory grows with that depth and the number of waiting branches.
 
 ## What's proved
-These hold for any sequence of calls, in which any listing may fail. The proofs are checked for nodes of type Int (proved.stet).
+These hold for any sequence of calls, in which any listing may fail. The proofs are checked for nodes of type Int (proved.stet), except where a line says otherwise. They're about calls that return or fail, and don't rule out a panic.
 - `seen` is the sum of the visited nodes' weights. No branch is counted twice, and probes count nothing.
 - Every child of a visited node waits until it's visited or skipped, and the walk is done just when no branch waits.
 - `exact_total()` is none until the walk is done, and is then `seen`. So is `total`, if that's below 2^53.
@@ -77,7 +77,9 @@ These hold for any sequence of calls, in which any listing may fail. The proofs 
 
 ## What's only tested
 - The estimates, the spread and the choice of the neediest branch, against hand-worked cases, searches of known size, and a plain estimator on generated walks (tests/plain_estimator.tests).
-- That a total which had to be rounded up goes only to the next float.
+- That rounding a total up takes just one step, to the next float.
+- That probes spend their whole budget unless there's nothing left to learn.
 - All of the rules together, on generated walks in which listings fail and the tree changes (tests/model.tests).
-- That progress keeps close to the truth.
+- That progress moves before the end, and keeps close to the truth.
+- That a depth which the walk has emptied is freed, and that a branch keeps at most 256 probes. The memory that a long run really takes has only been measured by hand.
 - Trees that are a million nodes wide or 100,000 deep (test/large.stet).
