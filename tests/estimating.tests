@@ -50,6 +50,26 @@ test "progress waits while there's nothing to go on, and then counts the work so
   expect "{survey.report().progress}" == "25.00%"
 }
 
+test "one empty branch doesn't fill the bar while its siblings are unknown" {
+  var (survey, found) = opened(List.filled(10, 10))
+  empty = Listing<Int> { children: [], weight: 0 }
+  match each("skip", "visit", "probe") {
+    "skip" => survey.skip(found[0])
+    "visit" => _ = survey.visit(found[0], _ => empty)
+    else => _ = survey.probe_branch(found[0], 1, _ => empty, () => 0)
+  }
+
+  report = survey.report()
+  expect "{report.progress}" == "0.00%" and report.spread == F64.infinity()
+
+  // Each of the other nine has 11 nodes, so the top is one in a hundred.
+  for branch in found[1..] {
+    survey.probe_branch(branch, 11, height => full(height, 1), () => 0)
+  }
+
+  expect "{survey.report().progress}" == "1.00%"
+}
+
 test "a walk that sees nothing still completes" {
   var survey = Survey<Int>.new(0)
   expect not survey.report().progress.is_complete()
