@@ -119,6 +119,16 @@ fn Walk.is_still_to_come(self, tree: Tree, node: Int) -> Bool {
   @waiting.any(((_, top)) => tree.is_within(node, top))
 }
 
+// The weight of the waiting branches, in a tree that hasn't changed.
+fn Walk.true_remaining(self, tree: Tree) -> Int {
+  var remaining = 0
+  for node, weight in tree.weights {
+    if @is_still_to_come(tree, node) { remaining += weight }
+  }
+
+  remaining
+}
+
 fn Walk.check(edit self, tree: Tree, draw: u64) {
   report = @survey.report()
   expect report.seen == @seen and report.total >= F64(@seen) and report.spread >= 0.0
@@ -130,6 +140,12 @@ fn Walk.check(edit self, tree: Tree, draw: u64) {
   }
 
   expect @waiting.all(((branch, node)) => @survey.node(branch) == node)
+
+  // A bar that moves on an estimate of nothing is full for good, so a guess mustn't do that.
+  if report.remaining == 0.0 and not tree.has_changed and @true_remaining(tree) > 0 {
+    expect report.progress.hundredths == @shown and report.spread > 0.0
+  }
+
   @shown = report.progress.hundredths
 
   if @survey.neediest(draw) is some(neediest) {
@@ -138,12 +154,7 @@ fn Walk.check(edit self, tree: Tree, draw: u64) {
     expect report.spread == 0.0
   } else {
     // With nothing left to learn, the estimate has to be right.
-    var remaining = 0
-    for node, weight in tree.weights {
-      if @is_still_to_come(tree, node) { remaining += weight }
-    }
-
-    expect report.remaining.is_near(F64(remaining), 0.01) and report.spread == 0.0
+    expect report.remaining.is_near(F64(@true_remaining(tree)), 0.01) and report.spread == 0.0
   }
 }
 
