@@ -19,6 +19,7 @@
 - A branch at a depth that nothing has explored is guessed to weigh 1, and is the neediest.
 - A skipped branch counts as an empty one when others at its depth are guessed without probes.
 - A guess that rests on one probe, or on none, is taken to be off by its own size.
+- An estimate that nothing is left has an infinite spread, unless probes have seen the whole of every waiting branch.
 - A probe that meets no fork has seen its whole branch, which isn't probed again. Earlier probes that saw something else there are dropped.
 - When a branch is visited, its first 256 probes pass to its children. None do if its number of children has changed, and a probe that was cut short is dropped.
 - A probe whose listing fails is dropped, and a later one may try the same node.

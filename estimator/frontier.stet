@@ -59,7 +59,9 @@ pub fn Frontier.remaining(self) -> Estimate {
     estimate.error = estimate.error.hypot(level.error(typical_size))
   })
 
-  if @unexplored_level() is not none { estimate.error = F64.infinity() }
+  // Errors are scaled by the sizes found so far, so a guess of nothing would pass for certain.
+  is_empty_guess = estimate.size == 0.0 and @neediest(0) is not none
+  if is_empty_guess or @unexplored_level() is not none { estimate.error = F64.infinity() }
   estimate
 }
 

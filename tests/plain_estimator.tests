@@ -134,7 +134,8 @@ fn Model.need(self, waiting: Waiting) -> F64 {
 fn Model.check(self, edit survey: Survey<Place>, draw: u64) {
   report = survey.report()
   expect report.remaining.is_near(@waiting.sum(it => mean(@sizes(it.place.size))), 1e-6)
-  if @waiting.any(it => @is_unexplored(it)) {
+  is_empty_guess = report.remaining == 0.0 and not @waiting.all(it => it.is_exact())
+  if is_empty_guess or @waiting.any(it => @is_unexplored(it)) {
     expect report.spread == F64.infinity()
   } else {
     expect report.spread.is_near(@waiting.sum(it => @variance(it)).sqrt(), 1e-6)
