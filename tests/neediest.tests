@@ -82,3 +82,21 @@ test "a wide node is sampled fairly, even if its children are sorted by size" {
   survey.probe(400, weight => Listing<Int> { children: [], weight }, () => rng.next())
   expect (survey.report().remaining / 49_995_000.0).is_near(1.0, 0.1)
 }
+
+data Unreadable {}
+
+// Node -1 can't be listed.
+fn binary_or_locked(node: Int) -> Listing<Int> {
+  if node == -1 { fail Unreadable {} }
+  binary(node)
+}
+
+test "a branch that can't be listed doesn't take every probe" {
+  var (survey, found) = opened([3, -1, 5])
+  for _ in 0..20 {
+    survey.probe(100, binary_or_locked, () => 1) catch _ {}
+  }
+
+  expect [found[0], found[2]].all(branch => (survey.probe_results(branch)?.count else 0) >= 10)
+  expect survey.probe_results(found[1]) is none
+}
