@@ -1,5 +1,5 @@
 import random
-import treesize { Listing }
+import treesize { Listing, Survey, root }
 import ./trees { binary, full, opened }
 
 test "a branch with no probe is needier than one like it that has some" {
@@ -99,4 +99,48 @@ test "a branch that can't be listed doesn't take every probe" {
 
   expect [found[0], found[2]].all(branch => (survey.probe_results(branch)?.count else 0) >= 10)
   expect survey.probe_results(found[1]) is none
+}
+
+type Height = Int where 1 <= it <= 4
+
+// A full binary branch, which may wait below the others. Its nodes at one height can't be listed,
+// unless that's above its top.
+data Folder { height: Height, is_deeper: Bool, is_probed: Bool, locked_height: Height }
+
+test "every branch keeps getting its turn, whichever listings fail" (
+  folders: [Folder; 4],
+  seed: u8,
+) {
+  // A node is the position of its folder, and its height.
+  var survey = Survey<(Int, Int)>.new((0, 0)), rng = random.new(seed), turns = [0; 4]
+  tops = List.filled_by(4, at => (at, Int(folders[at].height)))
+  found = survey.visit(root, _ => Listing { children: tops })
+  for at, folder in folders {
+    var branch = found[at]
+    if folder.is_deeper {
+      branch = survey.visit(branch, top => Listing { children: [top] })[0]
+    }
+
+    if folder.is_probed {
+      survey.probe_branch(branch, 10, node => halves(node), () => 0)
+    }
+  }
+
+  for _ in 0..100 {
+    survey.probe(
+      10,
+      ((at, height)) => {
+        if height == folders[at].height { turns[at] += 1 }
+        if height == folders[at].locked_height { fail Unreadable {} }
+        halves((at, height))
+      },
+      () => rng.next(),
+    ) catch _ {}
+  }
+
+  expect turns.all(count => count >= 3)
+}
+
+fn halves(node: (Int, Int)) -> Listing<(Int, Int)> {
+  Listing { children: binary(node.1).children.map(height => (node.0, height)) }
 }
