@@ -16,11 +16,11 @@
 6. Probes never list more nodes than the budget that I gave them.
 
 ## Other rules that a user would notice
-- A branch at a depth that nothing has explored is guessed to weigh 1, and is the neediest.
+- A branch at a depth that nothing has explored is guessed to weigh 1, and is the neediest until a probe has tried it.
 - A skipped branch counts as an empty one when others at its depth are guessed without probes.
 - A guess that rests on one probe, or on none, is taken to be off by its own size.
 - An estimate that nothing is left has an infinite spread, unless probes have seen the whole of every waiting branch.
 - A probe that meets no fork has seen its whole branch, which isn't probed again. Earlier probes that saw something else there are dropped.
 - When a branch is visited, its first 256 probes pass to its children. None do if its number of children has changed, and a probe that was cut short is dropped.
-- A probe whose listing fails is dropped, and a later one may try the same node.
+- A probe whose listing fails is dropped, and its branch is tried less often each time that happens. A later probe may try the same node.
 - Progress holds still while the spread is infinite, and moves only if the walk has seen more weight.

@@ -13,7 +13,7 @@ pub data ProbeResults {
 type Descent<Node: Owned> { steps: List<Step>, next: Node }
 
 // Returns the waiting branch that most needs another probe, or none if probes have seen the whole
-// of every one. The random number chooses among branches that have had no probe.
+// of every one. The random number chooses among branches that no probe has tried.
 pub fn Survey.neediest(self, random: u64) -> Branch? {
   claim if result is some(branch) { @is_waiting(branch) }
 
@@ -25,7 +25,7 @@ pub fn Survey.neediest(self, random: u64) -> Branch? {
 // Probes the neediest branches. It calls `list` at most `budget` times, and returns the number of
 // calls, which is fewer only if there's nothing left to learn. A probe that the budget cuts short
 // goes on in a later call, since dropping it would favor short paths. If `list` fails, only the
-// probe that was under way is lost.
+// probe that was under way is lost, and its branch becomes less needy.
 pub fn Survey.probe<Node: Owned, E>(
   edit self,
   budget: Budget,
@@ -96,6 +96,9 @@ fn Survey.descend<Node: Owned, E>(
       list_for_probe(descent.next, list)
     }
     none => list_for_probe(@waiting[branch], list)
+  } catch failure {
+    @frontier.record_failure(branch)
+    fail failure
   }
 
   var options = children

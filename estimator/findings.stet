@@ -10,6 +10,7 @@ const max_trails = 256
 pub type Findings {
   pub readonly estimates: Sample,
   pub readonly is_exact: Bool = false,
+  failures: Size = 0,  // How many probes were lost to a listing that failed.
   trails: List<Trail> = [],
 }
 
@@ -27,6 +28,11 @@ pub fn Findings.add(edit self, take trail: Trail) {
   if @trails.size < max_trails { @trails.push(trail) }
 }
 
+pub fn Findings.add_failure(edit self) { @failures += 1 }
+
+// Whether any probe has reached a leaf.
+pub fn Findings.has_estimate(self) -> Bool { @estimates.count > 0 }
+
 // The standard error of the probes' mean, or none if there are too few to show it.
 pub fn Findings.error(self) -> Amount? {
   if @is_exact { return 0.0 }
@@ -34,11 +40,18 @@ pub fn Findings.error(self) -> Amount? {
   @estimates.deviation() / F64(@estimates.count).sqrt()
 }
 
-// How much another probe would help. It falls faster with each probe than the error does, because a
-// branch that has looked small may hide most of the tree, and has to get its turn.
+// How much another probe would help.
 pub fn Findings.need(self) -> Amount {
-  count = F64(@estimates.count)
-  if @is_exact { 0.0 } else { doubt(@estimates) / (count * (count + 1.0)) }
+  if @is_exact { 0.0 } else { doubt(@estimates) * @urgency() }
+}
+
+// The share of its doubt that a branch's need is. It falls faster with each probe than the error
+// does, because a branch that has looked small may hide most of the tree, and has to get its turn.
+// Failed probes count too, or a branch that can't be listed would take every turn. They're squared,
+// since each one also ends a call and leaves its budget unspent.
+pub fn Findings.urgency(self) -> Amount {
+  tries = F64(@estimates.count) + F64(@failures).powi(2)
+  1.0 / (tries * (tries + 1.0))
 }
 
 // How far off one of some estimates may be. Their mean counts too, since estimates that agree may

@@ -48,6 +48,11 @@ pub fn Frontier.record(edit self, branch: Branch, steps: [Step]) {
   @levels[branch.depth].record(branch, Trail(steps))
 }
 
+// Records a probe of a waiting branch that was lost, because a listing failed.
+pub fn Frontier.record_failure(edit self, branch: Branch) {
+  @levels[branch.depth].record(branch, none)
+}
+
 pub fn Frontier.findings(self, branch: Branch) -> read Findings? {
   (try @levels.get(branch.depth)).findings(branch)
 }
@@ -66,7 +71,9 @@ pub fn Frontier.remaining(self) -> Estimate {
 }
 
 pub fn Frontier.neediest(self, random: u64) -> Branch? {
-  if @unexplored_level() is some(level) { return level.neediest(F64.infinity(), random) }
+  if @unexplored_level() is some(level) and level.has_untried() {
+    return level.neediest(F64.infinity(), random)
+  }
 
   var greatest_need = 0.0, neediest: Branch? = none
   @each_level((level, typical_size) => {

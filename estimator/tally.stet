@@ -4,20 +4,29 @@ import ./findings { Findings }
 import ./sample { Sample }
 import ./summary_list { Summary }
 
-// Sums up some probed branches.
+// The branch that scores highest, of some branches.
+pub data Leader { branch: Branch? = none, score: Amount = 0.0 }
+
+fn Leader.or_higher(self, other: Leader) -> Leader {
+  if other.score > @score { other } else { self }
+}
+
+// Sums up some branches that probes have tried.
 pub data Tally {
-  sizes: Sample,         // Each branch's size is the mean of its probes.
-  error: Amount = 0.0,   // The standard error of their sum, from the branches that can show theirs.
+  sizes: Sample,  // Of those with an estimate. Each one's size is the mean of its probes.
+  error: Amount = 0.0,  // The standard error of their sum, from the branches that can show theirs.
   unmeasured: Size = 0,  // How many can't.
-  neediest: Branch? = none,
-  need: Amount = 0.0,  // That of the neediest.
+  neediest: Leader = Leader {},  // Of those with an estimate, by need.
+  to_retry: Leader = Leader {},  // Of those whose probes have all failed, by urgency.
 }
 
 pub fn Tally.new(branch: Branch, findings: Findings) -> Tally {
-  var tally = Tally {
-    sizes: Sample.single(findings.estimates.mean),
-    neediest: branch,
-    need: findings.need(),
+  var tally = Tally.empty()
+  if findings.has_estimate() {
+    tally.sizes = Sample.single(findings.estimates.mean)
+    tally.neediest = Leader { branch, score: findings.need() }
+  } else {
+    tally.to_retry = Leader { branch, score: findings.urgency() }
   }
 
   if findings.error() is some(error) { tally.error = error } else { tally.unmeasured = 1 }
@@ -32,8 +41,8 @@ pub Tally is Summary {
       sizes: @sizes.merged(other.sizes),
       error: @error.hypot(other.error),
       unmeasured: @unmeasured + other.unmeasured,
-      neediest: if other.need > @need { other.neediest } else { @neediest },
-      need: max(@need, other.need),
+      neediest: @neediest.or_higher(other.neediest),
+      to_retry: @to_retry.or_higher(other.to_retry),
     }
   }
 }

@@ -44,6 +44,7 @@ type Waiting {
   place: Place,
   probes: List<List<Sighting>> = [],
   under_way: List<Sighting> = [],
+  failures: Int = 0,
 }
 
 fn Waiting.estimates(self) -> List<F64> { @probes.map(probe => knuth(probe)) }
@@ -125,10 +126,11 @@ fn Model.variance(self, waiting: Waiting) -> F64 {
 
 fn Model.need(self, waiting: Waiting) -> F64 {
   (depth, count) = (waiting.place.size, waiting.probes.size)
-  if @is_unexplored(waiting) { return F64.infinity() }
+  tries = count + waiting.failures.pow(2)
+  if @is_unexplored(waiting) and tries == 0 { return F64.infinity() }
   if waiting.is_exact() { return 0.0 }
   sizes = if count == 0 { @sizes(depth) } else { waiting.estimates() }
-  @influence(depth) * (1.0 + mean(sizes) + deviation(sizes)) / F64(max(count * (count + 1), 1))
+  @influence(depth) * (1.0 + mean(sizes) + deviation(sizes)) / F64(max(tries * (tries + 1), 1))
 }
 
 fn Model.check(self, edit survey: Survey<Place>, draw: u64) {
@@ -162,7 +164,10 @@ fn Model.list(edit self, place: Place, tree: Int, edit rng: random.Rng) -> Listi
   sighting = sight(place, tree)
   if rng.below(20) == 0 {
     for edit waiting in @waiting {
-      if place.first_items(waiting.place.size) == waiting.place { waiting.under_way = [] }
+      if place.first_items(waiting.place.size) == waiting.place {
+        waiting.under_way = []
+        waiting.failures += 1
+      }
     }
 
     fail Unreadable {}
