@@ -43,7 +43,7 @@ pub fn SummaryList.swap_remove(edit self, position: Size) {
   @size = last
 }
 
-fn SummaryList.capacity(self) -> Size { @nodes.size / 2 }
+pub fn SummaryList.capacity(self) -> Size { @nodes.size / 2 }
 
 fn SummaryList.refresh(edit self, at: Size) {
   @nodes[at] = @nodes[2 * at].merged(@nodes[2 * at + 1])
