@@ -28,10 +28,6 @@ pub fn Frontier.advance(edit self, branch: Branch, weight: Int, children: [Branc
   @profiles[branch.depth].add(weight, children.size)
   for child in children { @add(child) }
   trails = @levels[branch.depth].remove(branch)
-
-  // An emptied level would keep its memory, which over all depths could be a slot for every node.
-  if @levels[branch.depth].is_empty() { @levels[branch.depth] = Level() }
-
   for trail in take trails {
     (chosen, rest) = trail.below(children.size) else continue
     @levels[branch.depth + 1].record(children[chosen], rest)

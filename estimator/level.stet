@@ -6,12 +6,17 @@ import ./summary_list { Summary, SummaryList }
 import ./tally { Tally }
 import ./trail { Trail, pick }
 
+// A level is shrunk when it falls to one part in this many of its peak. That's seldom enough to add
+// only a constant time to each removal.
+const max_slack = 8
+
 // The branches that are waiting at one depth. The probed ones are a sample that stands for the
 // rest. One whose probes have all failed has been tried, but is still unprobed.
 pub type Level {
   untried: Set<Branch> = Set(),
   tried: Map<Branch, Findings> = Map(),
   tallies: SummaryList<Tally> = SummaryList.new(),  // One for each entry of tried, in its order.
+  peak: Size = 0,  // The most branches that it has held since it was last shrunk.
 }
 
 pub fn Level.new() -> Level { Level {} }
@@ -20,15 +25,30 @@ pub fn Level.is_empty(self) -> Bool { @untried.is_empty() and @tried.is_empty() 
 
 pub fn Level.has_untried(self) -> Bool { not @untried.is_empty() }
 
-pub fn Level.add(edit self, branch: Branch) { @untried.add(branch) }
+pub fn Level.add(edit self, branch: Branch) {
+  @untried.add(branch)
+  @peak = max(@peak, @size())
+}
 
 // Removes a branch, and returns the trails of its probes.
 pub fn Level.remove(edit self, branch: Branch) -> List<Trail> {
-  if @untried.swap_remove(branch) { return [] }
+  var trails = List<Trail>()
+  if not @untried.swap_remove(branch) {
+    @tallies.swap_remove(@position(branch))
+    findings = @tried.swap_remove(branch) else panic("the branch has a position")
+    trails = findings.into_trails()
+  }
 
-  @tallies.swap_remove(@position(branch))
-  findings = @tried.swap_remove(branch) else panic("the branch has a position")
-  findings.into_trails()
+  if @size() <= @peak / max_slack { @shrink() }
+  trails
+}
+
+// Frees the spare room, which over all depths could be a slot for every node of the tree.
+fn Level.shrink(edit self) {
+  @untried.shrink_to_fit()
+  @tried.shrink_to_fit()
+  @tallies.shrink_to_fit()
+  @peak = @size()
 }
 
 // Records a probe of a branch. It has no trail if one of its listings failed.
@@ -93,7 +113,9 @@ fn Level.sizes(self, typical_size: Amount) -> Sample {
   if @probed_count() == 0 { Sample.single(typical_size) } else { @tallies.total().sizes }
 }
 
-fn Level.branch_count(self) -> Amount { F64(@untried.size + @tried.size) }
+fn Level.size(self) -> Size { @untried.size + @tried.size }
+
+fn Level.branch_count(self) -> Amount { F64(@size()) }
 
 fn Level.probed_count(self) -> Size { @tallies.total().sizes.count }
 

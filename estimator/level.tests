@@ -36,6 +36,7 @@ test "a level's room stays in proportion to the branches that wait in it" (burst
     }
 
     expect level.tallies.capacity() <= 16 * waiting.size
+    expect waiting.size <= level.peak <= 8 * waiting.size
     expect level.remaining(1.0) == F64(waiting.size)
     expect level.probed_count() == waiting.count(((_, is_probed)) => is_probed)
   }

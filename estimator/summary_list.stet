@@ -17,7 +17,7 @@ pub fn SummaryList.total(self) -> T {
 }
 
 pub fn SummaryList.push(edit self, item: T) {
-  if @size == @capacity() { @grow() }
+  if @size == @capacity() { @resize(max(1, 2 * @size)) }
   @size += 1
   @set(@size - 1, item)
 }
@@ -43,16 +43,23 @@ pub fn SummaryList.swap_remove(edit self, position: Size) {
   @size = last
 }
 
+pub fn SummaryList.shrink_to_fit(edit self) {
+  var capacity = @capacity()
+  while capacity > 0 and @size <= capacity / 2 { capacity /= 2 }
+  if capacity < @capacity() { @resize(capacity) }
+}
+
 pub fn SummaryList.capacity(self) -> Size { @nodes.size / 2 }
 
 fn SummaryList.refresh(edit self, at: Size) {
   @nodes[at] = @nodes[2 * at].merged(@nodes[2 * at + 1])
 }
 
-fn SummaryList.grow(edit self) {
-  capacity = max(1, 2 * @capacity())
+fn SummaryList.resize(edit self, capacity: Size) {
+  require capacity >= @size
+
   var nodes = List.filled(capacity, T.empty())
-  nodes.extend(@nodes[@capacity()..])
+  nodes.extend(@nodes[@capacity()..][..@size])
   nodes.grow_to(2 * capacity, T.empty())
   @nodes = nodes
   for at in reverse 1..capacity { @refresh(at) }

@@ -5,7 +5,7 @@ Sum is Summary {
   fn merged(self, other: Sum) -> Sum { Sum { value: @value + other.value } }
 }
 
-type Change = push(u16) | set(u8, u16) | remove(u8)
+type Change = push(u16) | set(u8, u16) | remove(u8) | shrink
 
 test "the total is that of a plain list" (changes: List<Change>) {
   var sums = SummaryList<Sum>.new(), model = List<F64>()
@@ -22,6 +22,10 @@ test "the total is that of a plain list" (changes: List<Change>) {
       :remove(pick) => if not model.is_empty() {
         sums.swap_remove(Int(pick) % model.size)
         _ = model.swap_remove(Int(pick) % model.size)
+      }
+      :shrink => {
+        sums.shrink_to_fit()
+        expect model.size <= sums.capacity() <= 2 * model.size
       }
     }
 
