@@ -35,7 +35,7 @@ demo/main.stet scans a real folder, and skips what it can't read:
     stet build demo/main.stet -o tmp/demo && tmp/demo FOLDER
 
 ## The calls
-You describe your tree with a function, `list`, that turns a node into a `Listing { children, weight }`. Leave the weight out to count nodes, or give one to measure something else, such as bytes. Probes call `list` too, so give them a version that does no real work. A branch is *waiting* from when the walk finds it until the walk visits or skips it, and at first only `root` is.
+You describe your tree with a function, `list`, that turns a node into a `Listing { children, weight }`. Leave the weight out to count nodes, or give one to measure something else, such as bytes. Probes call `list` too, so give them a version that does no real work. It has to list the children in the same order, or what probes found is credited to the wrong ones. A branch is *waiting* from when the walk finds it until the walk visits or skips it, and at first only `root` is.
 
 | Call | What it does |
 |-|-|
@@ -49,21 +49,25 @@ You describe your tree with a function, `list`, that turns a node into a `Listin
 | `node(branch)` | Returns a waiting branch's node. To list it elsewhere, as on a worker, follow up with `visit(branch, _ => listing)`. |
 | `is_waiting(branch)`, `is_done()`, `seen` | Say where the walk is. |
 
-Progress prints as `42.17%`. It has `is_complete()`, and `out_of(40)` says how many of a bar's 40 cells to fill. If the estimate rises, progress waits for the walk. If it drops, progress catches up over the rest of the walk.
+Progress prints as `42.17%`. It has `is_complete()`, and `out_of(40)` says how many of a bar's 40 cells to fill. A bar needs at least one cell, or that call panics. If the estimate rises, progress waits for the walk. If it drops, progress catches up over the rest of the walk.
 
-Visiting, skipping or probing a branch that isn't waiting fails with `:not_waiting`. A visit fails with `:too_heavy` if `seen` would overflow an Int. A failure of `list` passes through to you. Use a branch only with the survey that it came from.
+Visiting, skipping or probing a branch that isn't waiting fails with `:not_waiting`. A visit fails with `:too_heavy` if `seen` would overflow an Int. A failure of `list` passes through to you. It ends a call that probes, and that branch is then probed less often. Use a branch only with the survey that it came from, since another may take it for one of its own.
+
+A random number's lowest bits choose the child, so they have to be random too. A float scaled up to a u64 won't do, and nor will a plain linear congruential generator.
 
 ## What to expect
-- Probe before you start and as you go, listing about one node for every 10 or 20 that you visit. With no probes, a depth-first walk is estimated from the part already walked, but a breadth-first one shows no progress until its last level.
-- Probes can miss a huge branch that hides among small ones. The estimate and its spread are then both too low, until a probe or the walk finds it.
+- Probe before you start and as you go, listing about one node for every 10 or 20 that you visit. With no probes, a depth-first walk is estimated from the part already walked, but a breadth-first one has little to go on until its last level.
+- Make the first budget larger than the tree is deep. A probe that's cut short is lost when its branch is visited, so in a deep and narrow tree, small budgets may never reach a leaf.
+- Probes can miss a huge branch that hides among small ones, which is common in real folders. The estimate and its spread are then both too low, until a probe or the walk finds it. The bar runs ahead meanwhile, and may wait near its end for most of the walk.
+- A branch with no probe is guessed from the probed ones at its depth. Those may not be typical if you choose them yourself, or if the walk isn't depth first and some nodes have far more children than others. The estimate can then be off by many times its spread.
 - Estimates are floats, so they reach 1e308, and beyond that are infinity. `seen` and `exact_total()` are exact Ints. `total` is a float, so if a walk ends on a count above 2^53 that no float holds, `total` is the next float up.
-- A visit takes 0.1 to 1 microsecond, apart from your `list`. A report, or choosing where to probe, takes time in proportion to the tree's depth. Memory grows with that depth and the number of waiting branches.
+- A visit takes 0.1 to 1 microsecond, apart from your `list`. A report, or choosing where to probe, takes time in proportion to the greatest depth reached so far. Memory grows with that depth and the most branches that wait at once.
 
 ## What's proved
-These hold for any sequence of calls, in which any listing may fail. The proofs are checked for nodes of type Int (proved.stet), except where a line says otherwise. They're about calls that return or fail, and don't rule out a panic.
+These hold for any sequence of calls, in which any listing may fail. The proofs are checked for nodes of type Int (proved.stet), except where a line says otherwise. They're about calls that return or fail, and don't rule out a panic. None of them says that an estimate, or the progress before the end, is near the truth.
 - `seen` is the sum of the visited nodes' weights. No branch is counted twice, and probes count nothing.
 - Every child of a visited node waits until it's visited or skipped, and the walk is done just when no branch waits.
-- `exact_total()` is none until the walk is done, and is then `seen`. So is `total`, if that's below 2^53.
+- `exact_total()` is none until the walk is done, and is then `seen`. `total` ends as `seen` too, if that's below 2^53.
 - `total` is the float sum of `seen` and `remaining`, unless `seen` is 2^53 or more and that sum rounds to below it.
 - Progress never moves backward, and is complete just when the walk is done. Only then does `out_of` fill a bar.
 - The same holds for the text: it reads as exactly that progress, and is `100.00%` just when the walk is done.
@@ -78,8 +82,9 @@ These hold for any sequence of calls, in which any listing may fail. The proofs 
 ## What's only tested
 - The estimates, the spread and the choice of the neediest branch, against hand-worked cases, searches of known size, and a plain estimator on generated walks (tests/plain_estimator.tests).
 - That rounding a total up takes just one step, to the next float.
-- That probes spend their whole budget unless there's nothing left to learn.
+- That probes spend their whole budget unless a listing fails or there's nothing left to learn, and that a branch whose listings fail doesn't keep the others from their turn.
 - All of the rules together, on generated walks in which listings fail and the tree changes (tests/model.tests).
-- That progress moves before the end, and keeps close to the truth.
-- That a depth which the walk has emptied is freed, and that a branch keeps at most 256 probes. The memory that a long run really takes has only been measured by hand.
+- That progress moves before the end, but never on a mere guess that nothing is left.
+- That progress keeps close to the truth, and that the spread matches the real error. Both are tested only on the queens' search, which is an even tree.
+- That a depth gives its memory back as the walk empties it, and that a branch keeps at most 256 probes. The memory that a long run really takes has only been measured by hand.
 - Trees that are a million nodes wide or 100,000 deep (test/large.stet).
