@@ -57,3 +57,32 @@ test "a child that the first 256 probes missed inherits just one of the later on
 fn three_pairs(height: Int) -> Listing<Int> {
   if height == 2 { Listing { children: [1, 1, 1] } } else { binary(height) }
 }
+
+type Width = Int where 2 <= it <= 6
+type Count = Int where 0 <= it <= 300
+
+// Some probes in a row, which all choose the same child.
+data Burst { draw: u8, count: Count }
+
+test "each child that a finished probe went through has a probe after the visit" (
+  width: Width,
+  bursts: [Burst; 6],
+) {
+  var survey = Survey<Int>.new(0), reached = Set<Int>()
+  for burst in bursts {
+    survey.probe(
+      2 * burst.count,
+      node => {
+        reached.add(node)
+        rising_leaves(node, width)
+      },
+      () => u64(burst.draw),
+    )
+  }
+
+  for at, branch in survey.visit(root, node => rising_leaves(node, width)) {
+    weight = at + 1
+    expect survey.probe_results(branch)?.mean
+      == if reached.has(weight) { some(F64(weight)) } else { none }
+  }
+}

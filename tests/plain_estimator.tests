@@ -85,20 +85,31 @@ fn Model.pass(edit self, position: Size, sighting: Sighting, found: [Branch]) {
   @met.push(sighting)
   for at, branch in found {
     var child = Waiting { branch, place: sighting.place + [at] }
-    for probe in probes {
-      if probe[0].child_count == found.size and probe[1].place == child.place {
-        child.add(probe[1..])
-      }
-    }
-
+    for probe in inherited(probes, at, found.size) { child.add(probe[1..]) }
     @waiting.push(child)
   }
 }
 
+// A child gets those of the first 256 probes that went through it, or else the first later one.
+// None counts if it saw another number of children, or comes before a later one that did so and
+// either went the same way or found the child gone.
+fn inherited(probes: [List<Sighting>], child: Size, child_count: Size) -> List<List<Sighting>> {
+  early = probes.first_items(256)
+    .filter(probe => probe[0].child_count == child_count and goes_through(probe, child))
+  if not early.is_empty() or probes.size <= 256 { return early }
+
+  later = probes[256..].filter(probe => probe[0].child_count <= child or goes_through(probe, child))
+  last_change = later.find_last_where(probe => probe[0].child_count != child_count) else -1
+  copy later[last_change + 1..].first_items(1)
+}
+
+fn goes_through(probe: [Sighting], child: Size) -> Bool { probe.get(1)?.place.last() == child }
+
 fn Model.typical_size(self, depth: Int) -> F64 {
   met = @met.filter(sighting => sighting.place.size == depth)
   if met.is_empty() { return 1.0 }
-  mean(met.map(it => F64(it.weight) + F64(it.child_count) * @typical_size(depth + 1)))
+  below = @typical_size(depth + 1)
+  mean(met.map(it => F64(it.weight) + F64(it.child_count) * below))
 }
 
 fn Model.is_unexplored(self, waiting: Waiting) -> Bool {
@@ -177,10 +188,22 @@ fn Model.list(edit self, place: Place, tree: Int, edit rng: random.Rng) -> Listi
   sighting.listing()
 }
 
-// Too few probes are made here to reach the limit on those that a branch keeps for its children.
 test "the estimates, the spread and the neediest branch are a plain estimator's" (seed: u32) {
+  compare_walks(seed, 0)
+}
+
+test "they still are once a branch has had more probes than it keeps" (seed: u32) {
+  compare_walks(seed, 256)
+}
+
+// The walk starts with some probes that all take one path, so that only later ones find the rest.
+fn compare_walks(seed: u32, first_probes: Int) {
   var survey = Survey<Place>.new([]), rng = random.new(seed), dice = random.new(Int(seed) + 1)
   var model = Model { waiting: [Waiting { branch: root, place: [] }] }, tree = Int(seed)
+  while model.waiting[0].probes.size < first_probes {
+    survey.probe(1, at => model.list(at, tree, edit rng), () => u64(seed)) catch Unreadable(_) {}
+  }
+
   for _ in 0..40 {
     if model.waiting.is_empty() { break }
     position = rng.below(model.waiting.size)
