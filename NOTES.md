@@ -10,6 +10,8 @@
 4. It shows completion when my walk ends, and never before.
 5. A probe never enters a branch that I've finished.
 6. Probes never list more nodes than the budget that I gave them.
+7. When I visit a branch that hasn't changed, each child that one of its finished probes went through still has a probe.
+8. However long I probe, a branch keeps at most 256 probes and one more for each child.
 
 ## Other rules that a user would notice
 - Each node has one weight, which is 1 unless the caller gives another. A survey measures nodes or weight, and not both at once.
@@ -25,7 +27,8 @@
 - A guess that rests on one probe, or on none, is taken to be off by its own size.
 - An estimate that nothing is left has an infinite spread, unless probes have seen the whole of every waiting branch.
 - A probe that meets no fork has seen its whole branch, which isn't probed again. Earlier probes that saw something else there are dropped.
-- When a branch is visited, its first 256 probes pass to its children. None do if its number of children has changed.
+- When a branch is visited, its first 256 probes pass to its children. So does the first probe through any child that none of those went through. A probe that saw another number of children than the visit does is dropped, and doesn't count as having gone through one.
+- If a branch's number of children changes between probes, a child's extra probe gives way to the next one through that child that sees another number. It's dropped once a probe finds that the child's position is gone.
 - A probe that was cut short is dropped when its branch is visited.
 - A probe whose listing fails is dropped, and its branch is tried less often each time that happens. A later probe may try the same node.
 - Progress follows the estimate alone, and doesn't allow for a finite spread. It holds still while the spread is infinite, and moves only if the walk has seen more weight.

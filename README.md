@@ -59,9 +59,10 @@ A random number's lowest bits choose the child, so they have to be random too. A
 - Probe before you start and as you go, listing about one node for every 10 or 20 that you visit. With no probes, a depth-first walk is estimated from the part already walked, but a breadth-first one has little to go on until its last level.
 - Make the first budget larger than the tree is deep. A probe that's cut short is lost when its branch is visited, so in a deep and narrow tree, small budgets may never reach a leaf.
 - Probes can miss a huge branch that hides among small ones, which is common in real folders. The estimate and its spread are then both too low, until a probe or the walk finds it. The bar runs ahead meanwhile, and may wait near its end for most of the walk.
+- When you visit a branch, its first 256 probes pass to its children, and so does the first probe through any child that those missed. A find that's two or more levels down may still be lost, since the probes that its child inherits may all have gone another way.
 - A branch with no probe is guessed from the probed ones at its depth. Those may not be typical if you choose them yourself, or if the walk isn't depth first and some nodes have far more children than others. The estimate can then be off by many times its spread.
 - Estimates are floats, so they reach 1e308, and beyond that are infinity. `seen` and `exact_total()` are exact Ints. `total` is a float, so if a walk ends on a count above 2^53 that no float holds, `total` is the next float up.
-- A visit takes 0.1 to 1 microsecond, apart from your `list`. A report, or choosing where to probe, takes time in proportion to the greatest depth reached so far. Memory grows with that depth and the most branches that wait at once.
+- A visit takes 0.1 to 1 microsecond, apart from your `list`. A report, or choosing where to probe, takes time in proportion to the greatest depth reached so far. Memory grows with that depth and the most branches that wait at once, each of which keeps at most 256 probes and one more for each of its children.
 
 ## What's proved
 These hold for any sequence of calls, in which any listing may fail. The proofs are checked for nodes of type Int (proved.stet), except where a line says otherwise. They're about calls that return or fail, and don't rule out a panic. None of them says that an estimate, or the progress before the end, is near the truth.
@@ -74,6 +75,7 @@ These hold for any sequence of calls, in which any listing may fail. The proofs 
 - Each node that a probe lists lies inside a waiting branch, which for `probe_branch` is the one that you chose. It's never a node that you've visited, or one inside a branch that you've finished or skipped, even if listings fail or the tree changes. This is proved of trees in which a node is known by its path from the top (laws/finished.stet).
 - A visited or skipped branch never waits again. Visiting or skipping it leaves the other branches' nodes, and their cut-short probes, as they were.
 - A call that probes never calls `list` more often than its budget, and returns the true number of calls.
+- A branch keeps at most 256 probes and one more for each child that its latest probe saw. While its number of children stays the same, the probes that it keeps include one through each child that a finished probe went through. This is proved of the store that holds them (estimator/kept_trails.stet). Putting them there, and handing them to the children, are only tested.
 
 ## What's checked on every call
 - No estimate is negative or NaN. From that, it's proved that the total is never below `seen`, at any size and with no rounding in the comparison.
@@ -86,5 +88,6 @@ These hold for any sequence of calls, in which any listing may fail. The proofs 
 - All of the rules together, on generated walks in which listings fail and the tree changes (tests/model.tests).
 - That progress moves before the end, but never on a mere guess that nothing is left.
 - That progress keeps close to the truth, and that the spread matches the real error. Both are tested only on the queens' search, which is an even tree.
-- That a depth gives its memory back as the walk empties it, and that a branch keeps at most 256 probes. The memory that a long run really takes has only been measured by hand.
+- Which probes each child inherits from a visit.
+- That a depth gives its memory back as the walk empties it. The memory that a long run really takes has only been measured by hand.
 - Trees that are a million nodes wide or 100,000 deep (test/large.stet).

@@ -1,17 +1,14 @@
 import ./amount { Amount }
+import ./kept_trails { KeptTrails }
 import ./sample { Sample }
 import ./trail { Trail }
-
-// Every probe counts in its branch's estimate, but only this many are kept for the branch's
-// children, or hours of probing would fill the memory.
-const max_trails = 256
 
 // What the probes of one branch found.
 pub type Findings {
   pub readonly estimates: Sample,
   pub readonly is_exact: Bool = false,
   failures: Size = 0,  // How many probes were lost to a listing that failed.
-  trails: List<Trail> = [],
+  trails: KeptTrails = KeptTrails(),
 }
 
 pub fn Findings.new() -> Findings { Findings { estimates: Sample.empty() } }
@@ -25,7 +22,7 @@ pub fn Findings.add(edit self, take trail: Trail) {
 
   @estimates = @estimates.merged(Sample.single(trail.estimate()))
   @is_exact = trail.is_exact()
-  if @trails.size < max_trails { @trails.push(trail) }
+  @trails.add(trail)
 }
 
 pub fn Findings.add_failure(edit self) { @failures += 1 }
@@ -59,4 +56,4 @@ pub fn Findings.urgency(self) -> Amount {
 // all.
 pub fn doubt(estimates: Sample) -> Amount { 1.0 + estimates.mean + estimates.deviation() }
 
-pub fn Findings.into_trails(take self) -> List<Trail> { @trails }
+pub fn Findings.into_trails(take self) -> List<Trail> { @trails.into_list() }

@@ -2,6 +2,7 @@ import ./amount { Amount, times }
 
 // What a probe found at one node, and the position of the child that it went on to.
 pub data Step { weight: Int, child_count: Size, chosen: Size? }
+  where if chosen is some(position) { position < child_count }
 
 // A step, with Knuth's estimate of the branch that starts there, and whether the probe had a choice
 // anywhere in that branch.
@@ -30,10 +31,13 @@ pub fn Trail.estimate(self) -> Amount { @top().size }
 // A probe that never had a choice has seen its whole branch.
 pub fn Trail.is_exact(self) -> Bool { not @top().has_fork }
 
+// What the probe found at the top of its branch.
+pub fn Trail.first_step(self) -> Step { @top().step }
+
 // The rest of a probe is a fair probe of the child that it went through. This returns that child's
 // position and the rest, or none if the top was a leaf or no longer has as many children.
 pub fn Trail.below(take self, child_count: Size) -> (Size, Trail)? {
-  step = @top().step
+  step = @first_step()
   if step.child_count != child_count { return none }
 
   chosen = try step.chosen

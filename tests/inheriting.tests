@@ -86,3 +86,23 @@ test "each child that a finished probe went through has a probe after the visit"
       == if reached.has(weight) { some(F64(weight)) } else { none }
   }
 }
+
+test "probes made before the number of children changed don't crowd out those made since" {
+  var survey = Survey<Int>.new(0), rng = random.new(1)
+  survey.probe(2000, node => rising_leaves(node, 10), () => rng.next())
+  width = each(9, 11)
+  survey.probe(2000, node => rising_leaves(node, width), () => rng.next())
+  found = survey.visit(root, node => rising_leaves(node, width))
+  expect found.all(branch => survey.probe_results(branch)?.count == 1)
+}
+
+test "a child that comes and goes costs only the probes of the children reached meanwhile" {
+  var survey = Survey<Int>.new(0)
+  survey.probe(2 * 256, node => rising_leaves(node, 3), () => 0)
+  for (child, width) in [(1, 3), (2, 3), (1, 4)] {
+    survey.probe(2, node => rising_leaves(node, width), () => u64(child))
+  }
+
+  found = survey.visit(root, node => rising_leaves(node, 3))
+  expect found.map(branch => survey.probe_results(branch)?.count) == [some(256), none, some(1)]
+}

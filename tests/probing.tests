@@ -90,7 +90,7 @@ test "a probe outlives the visit to its branch, until exact counts replace it" {
   expect survey.report().total == 11_111.0
 }
 
-test "every probe counts, but only 256 are kept for a branch's children" {
+test "every probe counts, but a child inherits at most 256" {
   var survey = Survey<Int>.new(2)
   survey.probe_branch(root, 3 * 1000, binary, () => 0)
   expect survey.probe_results(root)?.count == 1000
