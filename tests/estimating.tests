@@ -39,6 +39,18 @@ test "what a probe found at a depth stands in for the unprobed branches there" {
   expect survey.report().remaining == 130.0 + 2.0 * 40.0
 }
 
+test "a finished chain still counts in the guess for its siblings" {
+  var (survey, found) = opened([1, 1, 99_999])
+  var stack = [found[2]].list()
+  while stack.pop() is some(branch) {
+    stack.append(survey.visit(branch, height => full(height, 1)))
+  }
+
+  report = survey.report()
+  expect report.seen == 100_001 and report.remaining == 200_000.0 and report.spread == 200_000.0
+  expect "{report.progress}" == "33.33%"
+}
+
 test "progress waits while there's nothing to go on, and then counts the work so far" {
   var survey = Survey<Int>.new(99), branch = root
   for _ in 0..25 {

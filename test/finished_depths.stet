@@ -1,0 +1,70 @@
+// Checks that depths above or below all the waiting branches cost no time, and prints the times.
+import random
+import unix { Process }
+import ../treesize { Branch, Listing, Refusal, Survey, root }
+
+type Node = leaf | folder(leaves: Size) | chain(length: Size)
+
+fn list(node: Node) -> Listing<Node> {
+  match node {
+    :leaf | :chain(1) => Listing { children: [] }
+    :folder(leaves) => Listing { children: List.filled(leaves, Node.leaf) }
+    :chain(length) => Listing { children: [:chain(length - 1)] }
+  }
+}
+
+// Where the walk has been before it comes to a folder.
+type History = alone | after_a_chain | at_the_foot
+
+// Returns a survey in which only the folder waits, and the folder's branch.
+fn History.lead_to(self, folder: Node, length: Size) -> (Survey<Node>, Branch) {
+  var survey = Survey<Node>.new(:chain(length)), branch = root
+  if self is :at_the_foot {
+    for _ in 1..length { branch = survey.visit(branch, list)[0] }
+  }
+
+  var children = [folder].list()
+  if self is :after_a_chain { children.push(:chain(length)) }
+  var stack = survey.visit(branch, _ => Listing { children })
+  while stack.size > 1 and stack.pop() is some(link) { stack.append(survey.visit(link, list)) }
+
+  (survey, stack[0])
+}
+
+// The time that this process has run, which other work on the machine hardly changes.
+fn cpu_time() -> Duration {
+  :ok(user, system, _) = Process.resource_usage() else panic("can't read the CPU time")
+  1us * (user + system)
+}
+
+// Walks a million leaves, with probes and a report after every 1,000.
+fn time_leaves(history: History) -> Duration {
+  var (survey, folder) = history.lead_to(:folder(1_000_000), 100_000)
+  var rng = random.new(1), stack = [folder].list()
+  start = cpu_time()
+  while stack.pop() is some(branch) {
+    stack.append(survey.visit(branch, list))
+    if survey.seen % 1000 == 0 {
+      survey.probe(50, list, () => rng.next())
+      _ = survey.report()
+    }
+  }
+
+  cpu_time() - start
+}
+
+// Returns whether every history takes at most three times as long as none. Each gets its best of
+// three runs.
+fn compare(name: Str, time: fn(History) -> Duration fails Refusal) -> Bool {
+  var best = History.all.map(history => time(history))
+  for _ in 0..2 {
+    for at, history in History.all { best[at] = min(best[at], time(history)) }
+  }
+
+  for at, history in History.all { Console.print("{name}, {history}: {best[at]}") }
+  best.all(taken => taken <= best[Int(History.alone)] * 3)
+}
+
+fn main() {
+  if not compare("a million leaves", time_leaves) { panic("finished depths slowed the walk") }
+}
