@@ -14,18 +14,23 @@ fn list(node: Node) -> Listing<Node> {
 }
 
 // Where the walk has been before it comes to a folder.
-type History = alone | after_a_chain | at_the_foot
+type History = alone | after_a_chain | after_a_probed_chain | at_the_foot | between_chains
 
 // Returns a survey in which only the folder waits, and the folder's branch.
 fn History.lead_to(self, folder: Node, length: Size) -> (Survey<Node>, Branch) {
   var survey = Survey<Node>.new(:chain(length)), branch = root
-  if self is :at_the_foot {
+  if self is :at_the_foot | :between_chains {
     for _ in 1..length { branch = survey.visit(branch, list)[0] }
   }
 
   var children = [folder].list()
-  if self is :after_a_chain { children.push(:chain(length)) }
+  if self is not :alone | :at_the_foot { children.push(:chain(length)) }
   var stack = survey.visit(branch, _ => Listing { children })
+  if self is :after_a_probed_chain {
+    survey.probe_branch(stack[1], length, list, () => 0)
+    survey.skip(stack.remove(1))
+  }
+
   while stack.size > 1 and stack.pop() is some(link) { stack.append(survey.visit(link, list)) }
 
   (survey, stack[0])
@@ -53,6 +58,34 @@ fn time_leaves(history: History) -> Duration {
   cpu_time() - start
 }
 
+type Call = visit | skip | probe | probe_branch | neediest | report
+
+// Makes one kind of call for each of many small folders.
+fn time_calls(call: Call, history: History) -> Duration {
+  var (survey, top) = history.lead_to(:leaf, 2000)
+  var rng = random.new(1)
+  folders = survey.visit(top, _ => Listing { children: List.filled(50_000, Node.folder(2)) })
+
+  // Until its depth has been explored, a folder would be the neediest without any search.
+  survey.probe(2, list, () => 0)
+  start = cpu_time()
+  for folder in folders {
+    match call {
+      :visit => for leaf in survey.visit(folder, list) { _ = survey.visit(leaf, list) }
+      :skip => survey.skip(folder)
+      :probe => _ = survey.probe(2, list, () => rng.next())
+      :probe_branch => _ = survey.probe_branch(folder, 2, list, () => rng.next())
+      :neediest => if survey.neediest(rng.next()) is none { panic("no folder needs a probe") }
+      :report => if survey.report().remaining == 0.0 { panic("the folders weigh nothing") }
+    }
+  }
+
+  cpu_time() - start
+}
+
+// Some systems count CPU time in steps this long.
+const clock_tick = 10ms
+
 // Returns whether every history takes at most three times as long as none. Each gets its best of
 // three runs.
 fn compare(name: Str, time: fn(History) -> Duration fails Refusal) -> Bool {
@@ -62,9 +95,11 @@ fn compare(name: Str, time: fn(History) -> Duration fails Refusal) -> Bool {
   }
 
   for at, history in History.all { Console.print("{name}, {history}: {best[at]}") }
-  best.all(taken => taken <= best[Int(History.alone)] * 3)
+  best.all(taken => taken <= max(best[Int(History.alone)], clock_tick) * 3)
 }
 
 fn main() {
+  slow_calls = Call.all.filter(call => not compare(call.name, history => time_calls(call, history)))
+  if not slow_calls.is_empty() { panic("finished depths slowed some calls") }
   if not compare("a million leaves", time_leaves) { panic("finished depths slowed the walk") }
 }
