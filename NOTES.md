@@ -1,7 +1,7 @@
 # Notes
 
 ## Open questions about the spec
-- **Should a finished deep branch go on costing time?** Each report, and each new probe, goes over every depth that has been reached. After one chain of 100,000, a million leaves take 40 s with the advised probes, in place of 1 s. Avoiding it would mean keeping each depth's estimate between calls.
+None.
 
 ## Rules that must always hold
 1. The estimated total is never below what I've already seen.

@@ -62,7 +62,7 @@ A random number's lowest bits choose the child, so they have to be random too. A
 - When you visit a branch, its first 256 probes pass to its children, and so does the first probe through any child that those missed. A find that's two or more levels down may still be lost, since the probes that its child inherits may all have gone another way.
 - A branch with no probe is guessed from the probed ones at its depth. Those may not be typical if you choose them yourself, or if the walk isn't depth first and some nodes have far more children than others. The estimate can then be off by many times its spread.
 - Estimates are floats, so they reach 1e308, and beyond that are infinity. `seen` and `exact_total()` are exact Ints. `total` is a float, so if a walk ends on a count above 2^53 that no float holds, `total` is the next float up.
-- A visit takes 0.1 to 1 microsecond, apart from your `list`. A report, or choosing where to probe, takes time in proportion to the greatest depth reached so far. Memory grows with that depth and the most branches that wait at once, each of which keeps at most 256 probes and one more for each of its children.
+- A visit takes 0.1 to 1 microsecond, apart from your `list`. A report, or choosing where to probe, takes time in proportion to the number of depths from the shallowest waiting branch to the deepest. Depths above or below those cost no time, unless a probe goes into them. Memory grows with the greatest depth reached and the most branches that wait at once, each of which keeps at most 256 probes and one more for each of its children.
 
 ## What's proved
 These hold for any sequence of calls, in which any listing may fail. The proofs are checked for nodes of type Int (proved.stet), except where a line says otherwise. They're about calls that return or fail, and don't rule out a panic. None of them says that an estimate, or the progress before the end, is near the truth.
@@ -90,4 +90,5 @@ These hold for any sequence of calls, in which any listing may fail. The proofs 
 - That progress keeps close to the truth, and that the spread matches the real error. Both are tested only on the queens' search, which is an even tree.
 - Which probes each child inherits from a visit.
 - That a depth gives its memory back as the walk empties it. The memory that a long run really takes has only been measured by hand.
+- That depths above or below all the waiting branches cost no time (test/finished_depths.stet), and that passing over them changes no estimate.
 - Trees that are a million nodes wide or 100,000 deep (test/large.stet).

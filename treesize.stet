@@ -181,7 +181,8 @@ fn Survey.pass(edit self, branch: Branch, weight: Weight, children: [Branch]) {
   @frontier.advance(branch, weight, children)
 }
 
-// Says how far the walk has come. It takes time in proportion to the greatest depth reached.
+// Says how far the walk has come. It takes time in proportion to the number of depths from the
+// shallowest waiting branch to the deepest.
 pub fn Survey.report(edit self) -> Report {
   claim result.seen == @seen and @has_same_walk(old self)
   claim result.progress == @meter.shown and result.progress.is_complete() == @is_done()

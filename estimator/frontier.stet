@@ -12,14 +12,22 @@ import ./trail { Step, Trail }
 // A size and its standard error.
 pub data Estimate { size: Amount = 0.0, error: Amount = 0.0 }
 
-// Each list has an item for every depth that has been reached.
-pub type Frontier { levels: List<Level> = [], profiles: List<Profile> = [] }
+// Each list has an item for every depth that has been reached. Branches wait only at the depths in
+// `start..end`. Below those, only a probe can change a profile, so the typical sizes are saved.
+pub type Frontier {
+  levels: List<Level> = [],
+  profiles: List<Profile> = [],
+  saved_sizes: List<Amount> = [],  // Up to date from `end` on.
+  start: Size = 0,
+  end: Size = 0,
+}
 
 pub fn Frontier.new() -> Frontier { Frontier {} }
 
 pub fn Frontier.add(edit self, branch: Branch) {
   @reach(branch.depth)
   @levels[branch.depth].add(branch)
+  @end = max(@end, branch.depth + 1)
 }
 
 // Replaces a waiting branch with the children that the walk found in it, and hands its probes on
@@ -32,6 +40,8 @@ pub fn Frontier.advance(edit self, branch: Branch, weight: Int, children: [Branc
     (chosen, rest) = trail.below(children.size) else continue
     @levels[branch.depth + 1].record(children[chosen], rest)
   }
+
+  @drop_empty_ends()
 }
 
 // Records a probe that went from a waiting branch to a leaf.
@@ -41,6 +51,7 @@ pub fn Frontier.record(edit self, branch: Branch, steps: [Step]) {
     @profiles[branch.depth + down].add(step.weight, step.child_count)
   }
 
+  for depth in reverse @end..branch.depth + steps.size { @save_size(depth) }
   @levels[branch.depth].record(branch, Trail(steps))
 }
 
@@ -89,16 +100,37 @@ fn Frontier.unexplored_level(self) -> read Level? {
 
 // Visits each level that has branches, with the size that the profiles suggest for one of them.
 fn Frontier.each_level(self, visit: fn(Level, Amount)) {
-  var typical_size: Amount = 0.0
-  for depth, level in reverse @levels {
+  var typical_size = @saved_size(@end)
+  for depth in reverse @start..@end {
+    level = @levels[depth]
     typical_size = @profiles[depth].typical_size(typical_size)
     if not level.is_empty() { visit(level, typical_size) }
   }
+}
+
+// A visit extends the waiting depths by at most one, so on average this takes constant time.
+fn Frontier.drop_empty_ends(edit self) {
+  while @start < @end and @levels[@start].is_empty() { @start += 1 }
+  while @start < @end and @levels[@end - 1].is_empty() {
+    @end -= 1
+    @save_size(@end)
+  }
+}
+
+// The size that's saved for the next depth has to be up to date.
+fn Frontier.save_size(edit self, depth: Size) {
+  @saved_sizes[depth] = @profiles[depth].typical_size(@saved_size(depth + 1))
+}
+
+// There's nothing below the last depth.
+fn Frontier.saved_size(self, depth: Size) -> Amount {
+  if depth == @saved_sizes.size { 0.0 } else { @saved_sizes[depth] }
 }
 
 fn Frontier.reach(edit self, depth: Size) {
   while @levels.size <= depth {
     @levels.push(Level())
     @profiles.push(Profile())
+    @saved_sizes.push(0.0)
   }
 }

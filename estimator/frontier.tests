@@ -18,3 +18,41 @@ test "a level gives its memory back once the walk has emptied it" {
 
   expect frontier.levels[1] == Level()
 }
+
+// A pick chooses among the waiting branches. A probe forks in two at each step but its last.
+type Move = visit(pick: u8, weight: u8, width: Width) | probe(pick: u8, weight: u8, length: Length)
+type Width = Int where 0 <= it <= 2
+type Length = Int where 0 <= it <= 8
+
+test "passing over the depths where nothing waits changes no typical size" (moves: [Move; 40]) {
+  var frontier = Frontier(), waiting = [root].list(), number = 0
+  frontier.add(root)
+  for move in moves {
+    match move {
+      :visit(pick, weight, width) => {
+        branch = waiting.remove(Int(pick) % waiting.size)
+        count = if waiting.is_empty() { width + 1 } else { width }
+        children = List.filled_by(count, at => child_of(branch, number + at + 1))
+        number += count
+        frontier.advance(branch, weight, children)
+        waiting.extend(children)
+      }
+      :probe(pick, weight, length) => {
+        var steps = List.filled(length, Step { weight, child_count: 2, chosen: 0 })
+        steps.push(Step { weight, child_count: 0, chosen: none })
+        frontier.record(waiting[Int(pick) % waiting.size], steps)
+      }
+    }
+
+    var expected = List<Amount>(), found = List<Amount>(), size: Amount = 0.0
+    for depth, profile in reverse frontier.profiles {
+      size = profile.typical_size(size)
+      if waiting.any(branch => branch.depth == depth) { expected.push(size) }
+    }
+
+    frontier.each_level((_, typical_size) => found.push(typical_size))
+    expect found == expected
+    expect waiting.map(branch => branch.depth).min() == frontier.start
+    expect waiting.map(branch => branch.depth).max() == frontier.end - 1
+  }
+}
