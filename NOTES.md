@@ -12,6 +12,7 @@ None.
 6. Probes never list more nodes than the budget that I gave them.
 7. When I visit a branch that hasn't changed, each child that one of its finished probes went through still has a probe.
 8. However long I probe, a branch keeps at most 256 probes and one more for each child.
+9. Memory grows only with the depth and the most branches that wait at once, along with the probes that those keep.
 
 ## Other rules that a user would notice
 - Each node has one weight, which is 1 unless the caller gives another. A survey measures nodes or weight, and not both at once.

@@ -89,6 +89,6 @@ These hold for any sequence of calls, in which any listing may fail. The proofs 
 - That progress moves before the end, but never on a mere guess that nothing is left.
 - That progress keeps close to the truth, and that the spread matches the real error. Both are tested only on the queens' search, which is an even tree.
 - Which probes each child inherits from a visit.
-- That a depth gives its memory back as the walk empties it. The memory that a long run really takes has only been measured by hand.
+- That a depth gives its memory back as the walk empties it. test/memory.stet holds a walk of 20 million nodes to a peak of under 400 MB.
 - That depths above or below all the waiting branches cost no time (test/finished_depths.stet), and that passing over them changes no estimate.
 - Trees that are a million nodes wide or 100,000 deep (test/large.stet).
