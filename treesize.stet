@@ -154,15 +154,18 @@ fn Survey.add_children(edit self, parent: Branch, take children: List<Node>) -> 
 
   var found = List<Branch>()
   for at, child in take children {
+    // The children so far have joined the waiting branches, and nothing else has.
     invariant every branch: Branch {
       @is_waiting(branch) == (found.has(branch) or (old self).is_waiting(branch))
     }
 
+    // Each has the next number, and holds its own node.
     invariant every earlier, branch in found {
       branch.number == old @next_number + earlier
         and identical(@node(branch), (old children).get(earlier))
     }
 
+    // Since those numbers are new, no earlier branch's node is replaced.
     invariant every branch, node in old @waiting { identical(@node(branch), some(node)) }
     invariant found.size == at and @next_number == old @next_number + at
 
