@@ -5,13 +5,14 @@
 
 pub module
 
-part probing
+part probing, watching
 
 import ./display/progress { Meter }
 import ./estimator/branch as branches
 import ./estimator/frontier { Estimate, Frontier }
 import ./estimator/total { exact_limit, is_at_least, total_of }
 import ./estimator/trail { Step, pick }
+import ./estimator/watches { Watches }
 
 // What a node adds to the tree's size, in the caller's own unit, such as bytes.
 pub type Weight = Int where it >= 0
@@ -62,6 +63,7 @@ pub type Survey<Node: Owned> {
   next_number: Int,
   frontier: Frontier,
   meter: Meter = Meter(),
+  watches: Watches<Node> = Watches.new(),
   pub readonly seen: Weight = 0,
 }
   claim every branch, _ in @waiting { branch.number < @next_number }
@@ -180,8 +182,9 @@ fn Survey.add_children(edit self, parent: Branch, take children: List<Node>) -> 
 
 fn Survey.pass(edit self, branch: Branch, weight: Weight, children: [Branch]) {
   _ = @descents.swap_remove(branch)
-  _ = @waiting.swap_remove(branch)
+  node = @waiting.swap_remove(branch) else panic("the branch is waiting")
   @frontier.advance(branch, weight, children)
+  @watches.pass(branch, node, weight, children)
 }
 
 // Says how far the walk has come. It takes time in proportion to the number of depths from the

@@ -29,3 +29,23 @@ pub fn queens(placed: List<Int>, size: Int) -> Listing<List<Int>> {
 
   Listing { children }
 }
+
+// Lists a tree of 100 nodes. Its top has a leaf A, B with two leaves, and C with 94 leaves.
+pub fn hundred(node: Text) -> Listing<Text> {
+  match node {
+    "top" => Listing { children: ["A", "B", "C"] }
+    "B" => Listing { children: List.filled(2, "leaf of B") }
+    "C" => Listing { children: List.filled(94, "leaf of C") }
+    else => Listing { children: [] }
+  }
+}
+
+// Visits the top of that tree, and returns the branches for A, B and C.
+pub fn visit_top(edit survey: Survey<Text>) -> (Branch, Branch, Branch) {
+  found = survey.visit(root, hundred)
+  (found[0], found[1], found[2])
+}
+
+pub fn visit_all(edit survey: Survey<Text>, branches: [Branch]) {
+  for branch in branches { _ = survey.visit(branch, hundred) }
+}
