@@ -12,7 +12,7 @@ pub data ProbeResults {
 // A probe that's partway down, with the node that it will list next.
 type Descent<Node: Owned> { steps: List<Step>, next: Node }
 
-// Returns the waiting branch that most needs another probe, or none if probes have seen the whole
+// Returns the uncovered branch that most needs another probe, or none if probes have seen the whole
 // of every one. The random number chooses among branches that no probe has tried.
 pub fn Survey.neediest(self, random: u64) -> Branch? {
   claim if result is some(branch) { @is_waiting(branch) }

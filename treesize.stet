@@ -5,7 +5,7 @@
 
 pub module
 
-part probing, watching
+part hinting, probing, watching
 
 import ./display/progress { Meter }
 import ./estimator/branch as branches
@@ -33,7 +33,8 @@ pub type Progress = progress.Progress
 pub data Report {
   seen: Weight,    // The exact size of what the walk has visited.
   remaining: F64,  // The estimated size of all the waiting branches.
-  total: F64,      // The sum of those two, rounded to a float that's never below `seen`.
+  hinted: F64,     // How much of `remaining` rests on hints.
+  total: F64,      // `seen` plus `remaining`, rounded to a float that's never below `seen`.
   spread: F64,     // The standard error of `remaining`. It's infinity if there's nothing to go on.
   progress: Progress,
 }
@@ -44,13 +45,14 @@ pub fn Report.exact_total(self) -> Weight? {
   if @progress.is_complete() { @seen } else { none }
 }
 
-pub type Refusal = not_waiting | too_heavy
+pub type Refusal = not_waiting | too_heavy | already_hinted
 
 Refusal is Shown {
   fn text(self) -> Text {
     match self {
       :not_waiting => "that branch has already been visited or skipped"
       :too_heavy => "the weights add up to more than an Int can hold"
+      :already_hinted => "that branch already has a hint"
     }
   }
 }
@@ -214,6 +216,7 @@ pub fn Survey.report(edit self) -> Report {
   Report {
     seen: @seen,
     remaining: remaining.size,
+    hinted: remaining.hinted,
     total: total_of(@seen, remaining.size),
     spread: remaining.error,
     progress: @meter.shown,

@@ -25,10 +25,19 @@ pub fn Findings.add(edit self, take trail: Trail) {
   @trails.add(trail)
 }
 
-pub fn Findings.add_failure(edit self) { @failures += 1 }
+// Records a probe. It has no trail if one of its listings failed.
+pub fn Findings.record(edit self, take outcome: Trail?) {
+  match take outcome {
+    some(trail) => @add(trail)
+    none => @failures += 1
+  }
+}
 
 // Whether any probe has reached a leaf.
 pub fn Findings.has_estimate(self) -> Bool { @estimates.count > 0 }
+
+// Whether a probe has seen the whole branch, and found no weight in it.
+pub fn Findings.is_weightless(self) -> Bool { @is_exact and @estimates.mean == 0.0 }
 
 // The standard error of the probes' mean, or none if there are too few to show it.
 pub fn Findings.error(self) -> Amount? {

@@ -1,16 +1,18 @@
 // Estimates what a walk has left, which is all that's in its waiting branches. They're grouped by
 // depth, so that one can be guessed from others like it. A branch drops out once it's visited, so
-// nothing that has been counted is guessed as well.
+// nothing that has been counted is guessed as well. One that hints cover isn't guessed at all.
 
 import ./amount { Amount }
 import ./branch { Branch }
 import ./findings { Findings }
+import ./hints { Hints }
 import ./level { Level }
 import ./profile { Profile }
+import ./shelf { Shelf }
 import ./trail { Step, Trail }
 
-// A size and its standard error.
-pub data Estimate { size: Amount = 0.0, error: Amount = 0.0 }
+// A size, the part of it that rests on hints, and its standard error.
+pub data Estimate { size: Amount = 0.0, hinted: Amount = 0.0, error: Amount = 0.0 }
 
 // Each list has an item for every depth that has been reached. Branches wait only at the depths in
 // `start..end`. Below those, only a probe can change a profile, so the typical sizes are saved.
@@ -20,6 +22,8 @@ pub type Frontier {
   saved_sizes: List<Amount> = [],  // Up to date from `end` on.
   start: Size = 0,
   end: Size = 0,
+  pub readonly hints: Hints = Hints(),
+  shelf: Shelf = Shelf(),  // A branch waits here if the hints cover it, and otherwise in its level.
 }
 
 pub fn Frontier.new() -> Frontier { Frontier {} }
@@ -30,18 +34,32 @@ pub fn Frontier.add(edit self, branch: Branch) {
   @end = max(@end, branch.depth + 1)
 }
 
+// Gives a hint to a waiting branch that has none.
+pub fn Frontier.hint(edit self, branch: Branch, size: Int) {
+  findings = @remove(branch)
+  @shelf.add(branch, findings)
+  @hints.add(branch, size)
+}
+
 // Replaces a waiting branch with the children that the walk found in it, and hands its probes on
 // to them.
 pub fn Frontier.advance(edit self, branch: Branch, weight: Int, children: [Branch]) {
   @profiles[branch.depth].add(weight, children.size)
+  findings = @remove(branch)
+  @hints.pass(branch)
   for child in children { @add(child) }
-  trails = @levels[branch.depth].remove(branch)
-  for trail in take trails {
-    (chosen, rest) = trail.below(children.size) else continue
-    @levels[branch.depth + 1].record(children[chosen], rest)
+  if take findings is some(found) {
+    for trail in take found.into_trails() {
+      (chosen, rest) = trail.below(children.size) else continue
+      @record_outcome(children[chosen], rest)
+    }
   }
 
   @drop_empty_ends()
+}
+
+fn Frontier.remove(edit self, branch: Branch) -> Findings? {
+  if @hints.covers(branch) { @shelf.remove(branch) } else { @levels[branch.depth].remove(branch) }
 }
 
 // Records a probe that went from a waiting branch to a leaf.
@@ -52,15 +70,22 @@ pub fn Frontier.record(edit self, branch: Branch, steps: [Step]) {
   }
 
   for depth in reverse @end..branch.depth + steps.size { @save_size(depth) }
-  @levels[branch.depth].record(branch, Trail(steps))
+  @record_outcome(branch, Trail(steps))
 }
 
 // Records a probe of a waiting branch that was lost, because a listing failed.
-pub fn Frontier.record_failure(edit self, branch: Branch) {
-  @levels[branch.depth].record(branch, none)
+pub fn Frontier.record_failure(edit self, branch: Branch) { @record_outcome(branch, none) }
+
+fn Frontier.record_outcome(edit self, branch: Branch, take outcome: Trail?) {
+  if @hints.covers(branch) {
+    @shelf.record(branch, outcome)
+  } else {
+    @levels[branch.depth].record(branch, outcome)
+  }
 }
 
 pub fn Frontier.findings(self, branch: Branch) -> read Findings? {
+  if @hints.covers(branch) { return @shelf.findings(branch) }
   (try @levels.get(branch.depth)).findings(branch)
 }
 
@@ -71,8 +96,11 @@ pub fn Frontier.remaining(self) -> Estimate {
     estimate.error = estimate.error.hypot(level.error(typical_size))
   })
 
+  estimate.hinted = F64(@hints.total)
+  estimate.size += estimate.hinted
+
   // Errors are scaled by the sizes found so far, so a guess of nothing would pass for certain.
-  is_empty_guess = estimate.size == 0.0 and @neediest(0) is not none
+  is_empty_guess = estimate.size == 0.0 and (@neediest(0) is not none or not @shelf.is_weightless())
   if is_empty_guess or @unexplored_level() is not none { estimate.error = F64.infinity() }
   estimate
 }
@@ -93,9 +121,10 @@ pub fn Frontier.neediest(self, random: u64) -> Branch? {
   neediest
 }
 
-// Branches at a depth that neither the walk nor a probe has explored could hold anything.
+// Uncovered branches at a depth that neither the walk nor a probe has explored could hold anything.
 fn Frontier.unexplored_level(self) -> read Level? {
-  if (try @profiles.last()).is_empty() { @levels.last() } else { none }
+  level = try @levels.last()
+  if (try @profiles.last()).is_empty() and not level.is_empty() { level } else { none }
 }
 
 // Visits each level that has branches, with the size that the profiles suggest for one of them.
@@ -110,11 +139,16 @@ fn Frontier.each_level(self, visit: fn(Level, Amount)) {
 
 // A visit extends the waiting depths by at most one, so on average this takes constant time.
 fn Frontier.drop_empty_ends(edit self) {
-  while @start < @end and @levels[@start].is_empty() { @start += 1 }
-  while @start < @end and @levels[@end - 1].is_empty() {
+  while @start < @end and @is_empty_at(@start) { @start += 1 }
+  while @start < @end and @is_empty_at(@end - 1) {
     @end -= 1
     @save_size(@end)
   }
+}
+
+// Covered branches count too, since visiting one changes the profile at its depth.
+fn Frontier.is_empty_at(self, depth: Size) -> Bool {
+  @levels[depth].is_empty() and @shelf.is_empty_at(depth)
 }
 
 // The size that's saved for the next depth has to be up to date.

@@ -10,7 +10,7 @@ import ./trail { Trail, pick }
 // only a constant time to each removal.
 const max_slack = 8
 
-// The branches that are waiting at one depth. The probed ones are a sample that stands for the
+// The uncovered branches that wait at one depth. The probed ones are a sample that stands for the
 // rest. One whose probes have all failed has been tried, but is still unprobed.
 pub type Level {
   untried: Set<Branch> = Set(),
@@ -25,22 +25,28 @@ pub fn Level.is_empty(self) -> Bool { @untried.is_empty() and @tried.is_empty() 
 
 pub fn Level.has_untried(self) -> Bool { not @untried.is_empty() }
 
-pub fn Level.add(edit self, branch: Branch) {
-  @untried.add(branch)
+// Adds a branch, with its findings if probes have tried it.
+pub fn Level.add(edit self, branch: Branch, take findings: Findings? = none) {
+  if take findings is some(found) {
+    @tallies.push(Tally(branch, found))
+    @tried[branch] = found
+  } else {
+    @untried.add(branch)
+  }
+
   @peak = max(@peak, @size())
 }
 
-// Removes a branch, and returns the trails of its probes.
-pub fn Level.remove(edit self, branch: Branch) -> List<Trail> {
-  var trails = List<Trail>()
+// Removes a branch, and returns its findings if probes have tried it.
+pub fn Level.remove(edit self, branch: Branch) -> Findings? {
+  var findings: Findings? = none
   if not @untried.swap_remove(branch) {
     @tallies.swap_remove(@position(branch))
-    findings = @tried.swap_remove(branch) else panic("the branch has a position")
-    trails = findings.into_trails()
+    findings = @tried.swap_remove(branch)
   }
 
   if @size() <= @peak / max_slack { @shrink() }
-  trails
+  findings
 }
 
 // Frees the spare room, which over all depths could be a slot for every node of the tree.
@@ -60,11 +66,7 @@ pub fn Level.record(edit self, branch: Branch, take outcome: Trail?) {
 
   position = @position(branch)
   edit findings = @tried.value_at(position)
-  match take outcome {
-    some(trail) => findings.add(trail)
-    none => findings.add_failure()
-  }
-
+  findings.record(outcome)
   @tallies.set(position, Tally(branch, findings))
 }
 
