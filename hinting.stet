@@ -13,4 +13,5 @@ pub fn Survey.hint(edit self, branch: Branch, size: Weight) fails Refusal {
   if not @is_waiting(branch) { fail :not_waiting }
   if @frontier.hints.has(branch) { fail :already_hinted }
   @frontier.hint(branch, size)
+  @descents.hold(branch)
 }

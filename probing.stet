@@ -9,9 +9,6 @@ pub data ProbeResults {
   spread: F64,  // Their standard deviation. After just one probe, it's the same as the mean.
 }
 
-// A probe that's partway down, with the node that it will list next.
-type Descent<Node: Owned> { steps: List<Step>, next: Node }
-
 // Returns the uncovered branch that most needs another probe, or none if probes have seen the whole
 // of every one. The random number chooses among branches that no probe has tried.
 pub fn Survey.neediest(self, random: u64) -> Branch? {
@@ -24,8 +21,9 @@ pub fn Survey.neediest(self, random: u64) -> Branch? {
 
 // Probes the neediest branches. It calls `list` at most `budget` times, and returns the number of
 // calls, which is fewer only if there's nothing left to learn. A probe that the budget cuts short
-// goes on in a later call, since dropping it would favor short paths. If `list` fails, only the
-// probe that was under way is lost, and its branch becomes less needy.
+// goes on in a later call, since dropping it would favor short paths, but not while its branch is
+// covered. If `list` fails, only the probe that was under way is lost, and its branch becomes less
+// needy.
 pub fn Survey.probe<Node: Owned, E>(
   edit self,
   budget: Budget,
@@ -37,7 +35,7 @@ pub fn Survey.probe<Node: Owned, E>(
   claim @has_same_walk(old self)
 
   for spent in 0..budget {
-    branch = @interrupted_branch() else @neediest(random()) else return spent
+    branch = @descents.first_ready() else @neediest(random()) else return spent
     @descend(branch, list, random)
   }
 
@@ -72,10 +70,6 @@ pub fn Survey.probe_results(self, branch: Branch) -> ProbeResults? {
   ProbeResults { count: estimates.count, mean: estimates.mean, spread: estimates.deviation() }
 }
 
-fn Survey.interrupted_branch(self) -> Branch? {
-  if @descents.is_empty() { none } else { @descents.key_at(0) }
-}
-
 // Takes one step of a branch's probe, starting one if none is under way.
 fn Survey.descend<Node: Owned, E>(
   edit self,
@@ -90,7 +84,7 @@ fn Survey.descend<Node: Owned, E>(
   claim @has_same_walk(old self)
 
   var steps = List<Step>()
-  Listing { children, weight } = match @descents.swap_remove(branch) {
+  Listing { children, weight } = match @descents.remove(branch) {
     some(descent) => {
       steps = descent.steps
       list_for_probe(descent.next, list)
@@ -108,7 +102,8 @@ fn Survey.descend<Node: Owned, E>(
   } else {
     chosen = pick(options.size, random())
     steps.push(Step { weight, child_count: options.size, chosen })
-    @descents[branch] = Descent { steps, next: options.swap_remove(chosen) }
+    descent = Descent { steps, next: options.swap_remove(chosen) }
+    @descents.add(branch, descent, @frontier.hints.covers(branch))
   }
 }
 

@@ -9,6 +9,7 @@ part hinting, probing, watching
 
 import ./display/progress { Meter }
 import ./estimator/branch as branches
+import ./estimator/descents { Descent, Descents }
 import ./estimator/frontier { Estimate, Frontier }
 import ./estimator/total { exact_limit, is_at_least, total_of }
 import ./estimator/trail { Step, pick }
@@ -61,7 +62,7 @@ Refusal is Shown {
 // visits or skips it.
 pub type Survey<Node: Owned> {
   waiting: Map<Branch, Node>,
-  descents: Map<Branch, Descent<Node>> = Map(),
+  descents: Descents<Node> = Descents.new(),
   next_number: Int,
   frontier: Frontier,
   meter: Meter = Meter(),
@@ -70,7 +71,7 @@ pub type Survey<Node: Owned> {
 }
   claim every branch, _ in @waiting { branch.number < @next_number }
   // A probe that was cut short is dropped when the walk reaches its branch.
-  claim every branch, _ in @descents { @waiting.has(branch) }
+  claim every branch: Branch { @descents.get(branch) is none or @waiting.has(branch) }
   // Progress never reaches completion early, or moves backward.
   claim if @meter.shown.is_complete() { @waiting.is_empty() }
   claim every pub method { @meter.shown.hundredths >= old @meter.shown.hundredths }
@@ -183,7 +184,7 @@ fn Survey.add_children(edit self, parent: Branch, take children: List<Node>) -> 
 }
 
 fn Survey.pass(edit self, branch: Branch, weight: Weight, children: [Branch]) {
-  _ = @descents.swap_remove(branch)
+  _ = @descents.remove(branch)
   node = @waiting.swap_remove(branch) else panic("the branch is waiting")
   @frontier.advance(branch, weight, children)
   @watches.pass(branch, node, weight, children)

@@ -74,3 +74,16 @@ test "a guess of nothing beside a hint isn't an estimate that nothing at all is 
   survey.hint(found[1], size)
   expect outlook(edit survey) == (F64(size), F64(size), spread)
 }
+
+test "a probe that was cut short gets no more budget once its branch has a hint, but is kept" {
+  is_hinted_first = each(true, false)
+  var (survey, found) = opened([3, 0])
+  if is_hinted_first { survey.hint(found[0], 15) }
+  survey.probe_branch(found[0], 3, binary, () => 0)
+  if not is_hinted_first { survey.hint(found[0], 15) }
+
+  // The other branch is a leaf, which one listing settles.
+  expect survey.probe(50, binary, () => 0) == 1 and survey.probe_results(found[0]) is none
+  survey.probe_branch(found[0], 1, binary, () => 0)
+  expect survey.probe_results(found[0])?.mean == 15.0
+}
