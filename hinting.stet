@@ -2,7 +2,9 @@
 
 part of treesize
 
-// Counts a waiting branch as `size`, top node included, and stops probes from choosing it.
+// Counts a waiting branch as `size`, top node included, and stops probes from choosing it. Once
+// it's visited, what's left of the hint stands for the unhinted branches inside it, until their
+// weights and the hints directly inside it have used that up.
 pub fn Survey.hint(edit self, branch: Branch, size: Weight) fails Refusal {
   claim fails Refusal.not_waiting == not (old self).is_waiting(branch)
   claim if fails { identical(self, old self) }
@@ -12,6 +14,6 @@ pub fn Survey.hint(edit self, branch: Branch, size: Weight) fails Refusal {
 
   if not @is_waiting(branch) { fail :not_waiting }
   if @frontier.hints.has(branch) { fail :already_hinted }
-  @frontier.hint(branch, size)
   @descents.hold(branch)
+  @descents.release(@frontier.hint(branch, size))
 }

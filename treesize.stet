@@ -186,7 +186,7 @@ fn Survey.add_children(edit self, parent: Branch, take children: List<Node>) -> 
 fn Survey.pass(edit self, branch: Branch, weight: Weight, children: [Branch]) {
   _ = @descents.remove(branch)
   node = @waiting.swap_remove(branch) else panic("the branch is waiting")
-  @frontier.advance(branch, weight, children)
+  @descents.release(@frontier.advance(branch, weight, children))
   @watches.pass(branch, node, weight, children)
 }
 

@@ -36,3 +36,9 @@ pub fn Descents.remove(edit self, branch: Branch) -> Descent<Node>? {
 pub fn Descents.hold(edit self, branch: Branch) {
   if @ready.swap_remove(branch) is some(descent) { @held[branch] = descent }
 }
+
+pub fn Descents.release(edit self, branches: [Branch]) {
+  for branch in branches {
+    if @held.swap_remove(branch) is some(descent) { @ready[branch] = descent }
+  }
+}

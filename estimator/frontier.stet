@@ -30,23 +30,31 @@ pub fn Frontier.new() -> Frontier { Frontier {} }
 
 pub fn Frontier.add(edit self, branch: Branch) {
   @reach(branch.depth)
-  @levels[branch.depth].add(branch)
+  if @hints.covers(branch) { @shelf.add(branch, none) } else { @levels[branch.depth].add(branch) }
   @end = max(@end, branch.depth + 1)
 }
 
-// Gives a hint to a waiting branch that has none.
-pub fn Frontier.hint(edit self, branch: Branch, size: Int) {
+// Gives a hint to a waiting branch that has none. Returns the branches that this uncovers.
+pub fn Frontier.hint(edit self, branch: Branch, size: Int) -> List<Branch> {
   findings = @remove(branch)
   @shelf.add(branch, findings)
-  @hints.add(branch, size)
+  uncovered = @hints.add(branch, size)
+  @unshelve(uncovered)
+  uncovered
 }
 
 // Replaces a waiting branch with the children that the walk found in it, and hands its probes on
-// to them.
-pub fn Frontier.advance(edit self, branch: Branch, weight: Int, children: [Branch]) {
+// to them. Returns the other branches that this uncovers.
+pub fn Frontier.advance(
+  edit self,
+  branch: Branch,
+  weight: Int,
+  children: [Branch],
+) -> ignorable List<Branch> {
   @profiles[branch.depth].add(weight, children.size)
   findings = @remove(branch)
-  @hints.pass(branch)
+  uncovered = @hints.pass(branch, weight, children)
+  @unshelve(uncovered)
   for child in children { @add(child) }
   if take findings is some(found) {
     for trail in take found.into_trails() {
@@ -56,6 +64,11 @@ pub fn Frontier.advance(edit self, branch: Branch, weight: Int, children: [Branc
   }
 
   @drop_empty_ends()
+  uncovered
+}
+
+fn Frontier.unshelve(edit self, branches: [Branch]) {
+  for branch in branches { @levels[branch.depth].add(branch, @shelf.remove(branch)) }
 }
 
 fn Frontier.remove(edit self, branch: Branch) -> Findings? {

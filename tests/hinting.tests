@@ -1,11 +1,5 @@
 import treesize { Listing, Refusal, Report, Survey, root }
-import ./trees { binary, full, hundred, opened, visit_top }
-
-// What remains, how much of that rests on hints, and the spread.
-fn outlook<Node: Owned>(edit survey: Survey<Node>) -> (F64, F64, F64) {
-  report = survey.report()
-  (report.remaining, report.hinted, report.spread)
-}
+import ./trees { binary, full, hundred, opened, outlook, visit_top }
 
 test "a hinted branch counts as its hint, keeps its probes, and isn't used to guess others" {
   var survey = Survey<Text>.new("top")

@@ -49,3 +49,9 @@ pub fn visit_top(edit survey: Survey<Text>) -> (Branch, Branch, Branch) {
 pub fn visit_all(edit survey: Survey<Text>, branches: [Branch]) {
   for branch in branches { _ = survey.visit(branch, hundred) }
 }
+
+// What remains, how much of that rests on hints, and the spread.
+pub fn outlook<Node: Owned>(edit survey: Survey<Node>) -> (F64, F64, F64) {
+  report = survey.report()
+  (report.remaining, report.hinted, report.spread)
+}
