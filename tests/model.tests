@@ -1,6 +1,6 @@
 // Runs any mix of calls on any small tree, and checks the rules against a plain record of the walk.
 import random
-import treesize { Branch, Listing, Report, Survey, root }
+import treesize { Branch, Listing, Report, Survey, Weight, root }
 
 // Nodes are numbered from the root, and each later one hangs under an earlier one.
 type Tree {
@@ -56,6 +56,7 @@ type Walk {
   visited: List<Int> = [],
   seen: Int = 0,
   shown: Int = 0,
+  has_hints: Bool = false,
 }
 
 fn Walk.make(edit self, call: Call, tree: Tree, edit rng: random.Rng) {
@@ -133,6 +134,7 @@ fn Walk.check(edit self, tree: Tree, draw: u64) {
   report = @survey.report()
   expect report.seen == @seen and report.total >= F64(@seen) and report.spread >= 0.0
   expect report.total == F64(@seen) + report.remaining
+  expect 0.0 <= report.hinted <= report.remaining and (@has_hints or report.hinted == 0.0)
   expect report.progress.hundredths >= @shown
   expect report.progress.is_complete() == @waiting.is_empty()
   if @waiting.is_empty() {
@@ -150,6 +152,8 @@ fn Walk.check(edit self, tree: Tree, draw: u64) {
 
   if @survey.neediest(draw) is some(neediest) {
     expect @waiting.any(((branch, _)) => branch == neediest)
+  } else if @has_hints {
+    expect report.spread == 0.0 or report.remaining == 0.0
   } else if tree.has_changed {
     expect report.spread == 0.0
   } else {
@@ -207,4 +211,58 @@ test "the rules hold while listings fail and the tree changes" (
   }
 
   walk.make(:probe(9), tree, edit rng)
+}
+
+// Gives a hint to a waiting branch, unless it has one.
+fn Walk.hint(edit self, position: Size, size: Weight) {
+  @survey.hint(@waiting[position].0, size) catch :already_hinted {}
+  @has_hints = true
+}
+
+// Generated weights are of all sizes, so most of these are far off.
+test "the rules hold however wrong the hints are" (
+  others: List<(u8, u32)>,
+  steps: List<(Call, u8, Weight?)>,
+  seed: u8,
+) {
+  tree = Tree(1, others)
+  var walk = Walk { survey: Survey<Int>.new(0), waiting: [(root, 0)] }, rng = random.new(seed)
+  for (call, pick, hint) in steps {
+    if walk.waiting.is_empty() { break }
+    if hint is some(size) { walk.hint(Int(pick) % walk.waiting.size, size) }
+    walk.check(tree, rng.next())
+    walk.make(call, tree, edit rng)
+    walk.check(tree, rng.next())
+  }
+
+  while not walk.waiting.is_empty() {
+    walk.make(:visit(u8(rng.below(256))), tree, edit rng)
+    walk.check(tree, rng.next())
+  }
+}
+
+fn Tree.size_of(self, top: Int) -> Int {
+  @weights[top] + @list(top).children.sum(child => @size_of(child))
+}
+
+test "if the top has a hint and every hint is right, every report gives the true total" (
+  others: List<(u8, u32)>,
+  seed: u8,
+) {
+  tree = Tree(1, others.map(((pick, weight)) => (pick, max(weight, 1))))
+  var walk = Walk { survey: Survey<Int>.new(0), waiting: [(root, 0)] }, rng = random.new(seed)
+  walk.hint(0, tree.size_of(0))
+  while not walk.waiting.is_empty() {
+    position = rng.below(min(walk.waiting.size, 256))
+    match rng.below(5) {
+      0 => walk.hint(position, tree.size_of(walk.waiting[position].1))
+      1 => walk.make(:probe(5), tree, edit rng)
+      2 => walk.make(:probe_one(u8(position), 3), tree, edit rng)
+      else => walk.make(:visit(u8(position)), tree, edit rng)
+    }
+
+    report = walk.survey.report()
+    expect report.total == F64(tree.weights.sum())
+    expect report.hinted == report.remaining and report.spread == 0.0
+  }
 }

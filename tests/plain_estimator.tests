@@ -61,7 +61,36 @@ fn Waiting.add(edit self, probe: [Sighting]) {
   @probes.push(probe)
 }
 
-type Model { waiting: List<Waiting>, met: List<Sighting> = [] }
+// Every hint that has been given is kept, with what's left of it, which may be below 0.
+data Hint { place: Place, left: Int }
+
+type Model { waiting: List<Waiting>, met: List<Sighting> = [], hints: List<Hint> = [] }
+
+// The position of the nearest hint at or above a place. Inner hints come after outer ones.
+fn Model.nearest_hint(self, place: Place) -> Int? {
+  @hints.find_last_where(hint => place.first_items(hint.place.size) == hint.place)
+}
+
+fn Model.take_from_hint(edit self, place: Place, amount: Int) {
+  if @nearest_hint(place) is some(at) { @hints[at].left -= amount }
+}
+
+fn Model.hint(edit self, place: Place, size: Int) {
+  @take_from_hint(place, size)
+  @hints.push(Hint { place, left: size })
+}
+
+// The position of the hint that covers a waiting branch.
+fn Model.cover(self, place: Place) -> Int? {
+  at = try @nearest_hint(place)
+  if @hints[at].place == place or @hints[at].left > 0 { at } else { none }
+}
+
+fn Model.uncovered(self) -> List<Waiting> { @waiting.filter(it => @cover(it.place) is none) }
+
+fn Model.hinted(self) -> F64 {
+  F64(Set.of(@waiting.filter_map(it => @cover(it.place))).keys().sum(at => @hints[at].left))
+}
 
 // Takes a step of a probe, which has to start at a waiting branch or go on from its last node.
 fn Model.descend(edit self, sighting: Sighting) {
@@ -83,6 +112,7 @@ fn Model.descend(edit self, sighting: Sighting) {
 fn Model.pass(edit self, position: Size, sighting: Sighting, found: [Branch]) {
   probes = @waiting.remove(position).probes
   @met.push(sighting)
+  @take_from_hint(sighting.place, sighting.weight)
   for at, branch in found {
     var child = Waiting { branch, place: sighting.place + [at] }
     for probe in inherited(probes, at, found.size) { child.add(probe[1..]) }
@@ -116,7 +146,9 @@ fn Model.is_unexplored(self, waiting: Waiting) -> Bool {
   @met.all(sighting => sighting.place.size != waiting.place.size)
 }
 
-fn Model.level(self, depth: Int) -> List<Waiting> { @waiting.filter(it => it.place.size == depth) }
+fn Model.level(self, depth: Int) -> List<Waiting> {
+  @uncovered().filter(it => it.place.size == depth)
+}
 
 // The sizes of a depth's probed branches, or else the typical size.
 fn Model.sizes(self, depth: Int) -> List<F64> {
@@ -146,17 +178,24 @@ fn Model.need(self, waiting: Waiting) -> F64 {
 
 fn Model.check(self, edit survey: Survey<Place>, draw: u64) {
   report = survey.report()
-  expect report.remaining.is_near(@waiting.sum(it => mean(@sizes(it.place.size))), 1e-6)
-  is_empty_guess = report.remaining == 0.0 and not @waiting.all(it => it.is_exact())
-  if is_empty_guess or @waiting.any(it => @is_unexplored(it)) {
+  uncovered = @uncovered()
+  expect report.hinted == @hinted()
+  expect report.remaining.is_near(
+    @hinted() + uncovered.sum(it => mean(@sizes(it.place.size))),
+    1e-6,
+  )
+  is_empty_guess = report.remaining == 0.0
+    and not @waiting.all(it => it.is_exact() and mean(it.estimates()) == 0.0)
+  if is_empty_guess or uncovered.any(it => @is_unexplored(it)) {
     expect report.spread == F64.infinity()
   } else {
-    expect report.spread.is_near(@waiting.sum(it => @variance(it)).sqrt(), 1e-6)
+    expect report.spread.is_near(uncovered.sum(it => @variance(it)).sqrt(), 1e-6)
   }
 
-  greatest_need = @waiting.map(it => @need(it)).max() else 0.0
+  greatest_need = uncovered.map(it => @need(it)).max() else 0.0
   neediest = survey.neediest(draw)
   expect (neediest is none) == (greatest_need == 0.0)
+  expect neediest is none or uncovered.any(it => it.branch == neediest)
   for waiting in @waiting {
     if waiting.branch == neediest { expect @need(waiting) >= greatest_need - 1e-6 }
     results = survey.probe_results(waiting.branch)
@@ -188,6 +227,17 @@ fn Model.list(edit self, place: Place, tree: Int, edit rng: random.Rng) -> Listi
   sighting.listing()
 }
 
+// Lists a node for a probe whose branch the survey chose.
+fn Model.list_uncovered(
+  edit self,
+  place: Place,
+  tree: Int,
+  edit rng: random.Rng,
+) -> Listing<Place> {
+  expect @uncovered().any(it => place.first_items(it.place.size) == it.place)
+  @list(place, tree, edit rng)
+}
+
 test "the estimates, the spread and the neediest branch are a plain estimator's" (seed: u32) {
   compare_walks(seed, 0)
 }
@@ -196,8 +246,28 @@ test "they still are once a branch has had more probes than it keeps" (seed: u32
   compare_walks(seed, 256)
 }
 
+test "they still are with hints, however wrong, and watches" (seed: u32) {
+  compare_walks(seed, 0, has_hints: true)
+}
+
+// Watches a branch or gives it a hint, which is often 0 or small enough to be used up.
+fn Model.annotate(edit self, edit survey: Survey<Place>, edit rng: random.Rng) {
+  Waiting { branch, place, .. } = copy @waiting[rng.below(@waiting.size)]
+  size = rng.below([1, 10, 30, 100][rng.below(4)])
+  if rng.below(4) == 0 {
+    survey.watch(branch)
+  } else if @hints.any(hint => hint.place == place) {
+    expect survey.hint(branch, size) fails :already_hinted
+  } else {
+    survey.hint(branch, size)
+    @hint(place, size)
+  }
+
+  @check(edit survey, rng.next())
+}
+
 // The walk starts with some probes that all take one path, so that only later ones find the rest.
-fn compare_walks(seed: u32, first_probes: Int) {
+fn compare_walks(seed: u32, first_probes: Int, has_hints: Bool = false) {
   var survey = Survey<Place>.new([]), rng = random.new(seed), dice = random.new(Int(seed) + 1)
   var model = Model { waiting: [Waiting { branch: root, place: [] }] }, tree = Int(seed)
   while model.waiting[0].probes.size < first_probes {
@@ -206,6 +276,7 @@ fn compare_walks(seed: u32, first_probes: Int) {
 
   for _ in 0..40 {
     if model.waiting.is_empty() { break }
+    if has_hints and rng.below(3) == 0 { model.annotate(edit survey, edit rng) }
     position = rng.below(model.waiting.size)
     Waiting { branch, place, .. } = copy model.waiting[position]
     budget = rng.below(10)
@@ -220,7 +291,7 @@ fn compare_walks(seed: u32, first_probes: Int) {
         model.pass(position, sighting, survey.visit(branch, _ => sighting.listing()))
       }
       10..=14 => {
-        survey.probe(budget, at => model.list(at, tree, edit rng), () => dice.next())
+        survey.probe(budget, at => model.list_uncovered(at, tree, edit rng), () => dice.next())
       } catch Unreadable(_) {}
       else => {
         survey.probe_branch(branch, budget, at => model.list(at, tree, edit rng), () => dice.next())
