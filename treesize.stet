@@ -187,7 +187,7 @@ fn Survey.pass(edit self, branch: Branch, weight: Weight, children: [Branch]) {
   _ = @descents.remove(branch)
   node = @waiting.swap_remove(branch) else panic("the branch is waiting")
   @descents.release(@frontier.advance(branch, weight, children))
-  @watches.pass(branch, node, weight, children)
+  if not @watches.is_idle() { @watches.pass(branch, node, weight, children) }
 }
 
 // Says how far the walk has come. It takes time in proportion to the number of depths from the

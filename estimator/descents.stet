@@ -30,6 +30,8 @@ pub fn Descents.add(edit self, branch: Branch, take descent: Descent<Node>, is_h
 }
 
 pub fn Descents.remove(edit self, branch: Branch) -> Descent<Node>? {
+  // Every visit comes here, and even an empty map takes time to search.
+  if @ready.is_empty() and @held.is_empty() { return none }
   @ready.swap_remove(branch) else @held.swap_remove(branch)
 }
 

@@ -28,16 +28,15 @@ pub type Frontier {
 
 pub fn Frontier.new() -> Frontier { Frontier {} }
 
-pub fn Frontier.add(edit self, branch: Branch) {
+pub fn Frontier.add(edit self, branch: Branch, is_covered: Bool = false) {
   @reach(branch.depth)
-  if @hints.covers(branch) { @shelf.add(branch, none) } else { @levels[branch.depth].add(branch) }
+  if is_covered { @shelf.add(branch, none) } else { @levels[branch.depth].add(branch) }
   @end = max(@end, branch.depth + 1)
 }
 
 // Gives a hint to a waiting branch that has none. Returns the branches that this uncovers.
 pub fn Frontier.hint(edit self, branch: Branch, size: Int) -> List<Branch> {
-  findings = @remove(branch)
-  @shelf.add(branch, findings)
+  if not @hints.covers(branch) { @shelf.add(branch, @levels[branch.depth].withdraw(branch)) }
   uncovered = @hints.add(branch, size)
   @unshelve(uncovered)
   uncovered
@@ -52,27 +51,41 @@ pub fn Frontier.advance(
   children: [Branch],
 ) -> ignorable List<Branch> {
   @profiles[branch.depth].add(weight, children.size)
-  findings = @remove(branch)
+  if @hints.covers(branch) { return @advance_covered(branch, weight, children) }
+  for child in children { @add(child) }
+  @hand_on(@levels[branch.depth].remove(branch), children)
+  @drop_empty_ends()
+  []
+}
+
+fn Frontier.advance_covered(
+  edit self,
+  branch: Branch,
+  weight: Int,
+  children: [Branch],
+) -> List<Branch> {
   uncovered = @hints.pass(branch, weight, children)
   @unshelve(uncovered)
-  for child in children { @add(child) }
-  if take findings is some(found) {
-    for trail in take found.into_trails() {
-      (chosen, rest) = trail.below(children.size) else continue
-      @record_outcome(children[chosen], rest)
-    }
-  }
-
+  for child in children { @add(child, @hints.covers(child)) }
+  if @shelf.remove(branch) is some(findings) { @hand_on(findings.into_trails(), children) }
   @drop_empty_ends()
   uncovered
 }
 
-fn Frontier.unshelve(edit self, branches: [Branch]) {
-  for branch in branches { @levels[branch.depth].add(branch, @shelf.remove(branch)) }
+inline fn Frontier.hand_on(edit self, take trails: List<Trail>, children: [Branch]) {
+  for trail in take trails {
+    (chosen, rest) = trail.below(children.size) else continue
+    @record_outcome(children[chosen], rest)
+  }
 }
 
-fn Frontier.remove(edit self, branch: Branch) -> Findings? {
-  if @hints.covers(branch) { @shelf.remove(branch) } else { @levels[branch.depth].remove(branch) }
+fn Frontier.unshelve(edit self, branches: [Branch]) {
+  for branch in branches {
+    match @shelf.remove(branch) {
+      some(findings) => @levels[branch.depth].add_tried(branch, findings)
+      none => @levels[branch.depth].add(branch)
+    }
+  }
 }
 
 // Records a probe that went from a waiting branch to a leaf.

@@ -22,7 +22,11 @@ pub fn Hints.new() -> Hints { Hints {} }
 // Whether a waiting branch has a hint of its own.
 pub fn Hints.has(self, branch: Branch) -> Bool { @sizes.has(branch) }
 
-pub fn Hints.covers(self, branch: Branch) -> Bool { @has(branch) or @nearest.has(branch) }
+// It's written so that a walk with no hints pays for no call or search.
+pub inline fn Hints.covers(self, branch: Branch) -> Bool {
+  (not @sizes.is_empty() and @sizes.has(branch))
+    or (not @nearest.is_empty() and @nearest.has(branch))
+}
 
 // Gives a hint to a waiting branch that has none. Returns the other branches that this uncovers, by
 // using up their leftover.

@@ -25,29 +25,40 @@ pub fn Level.is_empty(self) -> Bool { @untried.is_empty() and @tried.is_empty() 
 
 pub fn Level.has_untried(self) -> Bool { not @untried.is_empty() }
 
-// Adds a branch, with its findings if probes have tried it.
-pub fn Level.add(edit self, branch: Branch, take findings: Findings? = none) {
-  if take findings is some(found) {
-    @tallies.push(Tally(branch, found))
-    @tried[branch] = found
-  } else {
-    @untried.add(branch)
-  }
-
+pub fn Level.add(edit self, branch: Branch) {
+  @untried.add(branch)
   @peak = max(@peak, @size())
 }
 
-// Removes a branch, and returns its findings if probes have tried it.
-pub fn Level.remove(edit self, branch: Branch) -> Findings? {
-  var findings: Findings? = none
-  if not @untried.swap_remove(branch) {
-    @tallies.swap_remove(@position(branch))
-    findings = @tried.swap_remove(branch)
-  }
+pub fn Level.add_tried(edit self, branch: Branch, take findings: Findings) {
+  @tallies.push(Tally(branch, findings))
+  @tried[branch] = findings
+  @peak = max(@peak, @size())
+}
 
-  if @size() <= @peak / max_slack { @shrink() }
+// Removes a branch, and returns the trails of its probes. Most branches are untried, and going
+// through `withdraw` would slow every visit.
+pub inline fn Level.remove(edit self, branch: Branch) -> List<Trail> {
+  var trails = List<Trail>()
+  if not @untried.swap_remove(branch) { trails = @remove_tried(branch).into_trails() }
+  if @has_slack() { @shrink() }
+  trails
+}
+
+// Removes a branch that goes on waiting elsewhere, and returns its findings if probes have tried
+// it.
+pub fn Level.withdraw(edit self, branch: Branch) -> Findings? {
+  findings = if @untried.swap_remove(branch) { none } else { some(@remove_tried(branch)) }
+  if @has_slack() { @shrink() }
   findings
 }
+
+fn Level.remove_tried(edit self, branch: Branch) -> Findings {
+  @tallies.swap_remove(@position(branch))
+  @tried.swap_remove(branch) else panic("the branch has a position")
+}
+
+fn Level.has_slack(self) -> Bool { @size() <= @peak / max_slack }
 
 // Frees the spare room, which over all depths could be a slot for every node of the tree.
 fn Level.shrink(edit self) {

@@ -31,8 +31,7 @@ test "a level's room stays in proportion to the branches that wait in it" (burst
       }
       :remove_all_but(count) => while waiting.size > max(Int(count), 1) {
         (branch, is_probed) = waiting.swap_remove(number % waiting.size)
-        trail_count = level.remove(branch).map(findings => findings.into_trails().size)
-        expect trail_count == (if is_probed { some(1) } else { none })
+        expect level.remove(branch).size == (if is_probed { 1 } else { 0 })
       }
     }
 

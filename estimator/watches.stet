@@ -21,6 +21,8 @@ pub type Watches<Node: Owned> {
 
 pub fn Watches.new() -> Watches<Node> { Watches {} }
 
+pub fn Watches.is_idle(self) -> Bool { @nearest.is_empty() }
+
 // Watches a waiting branch. The new watch takes its place among what the outer one has pending.
 pub fn Watches.add(edit self, branch: Branch) {
   outer = @nearest.put(branch, branch)
