@@ -13,9 +13,14 @@ fn list(height: Int) -> Listing<Int> {
 }
 
 // Puts one leaf aside at each depth, so that no depth is empty until the end.
-fn walk(height: Int, is_probed: Bool) {
+fn walk(height: Int, is_probed: Bool = false, is_hinted: Bool = false) {
   var survey = Survey<Int>.new(height), branch = root, put_aside = List<Branch>()
-  for _ in 0..height {
+  for depth in 0..height {
+    if is_hinted {
+      survey.hint(branch, (height - depth) * width + 1)
+      survey.watch(branch)
+    }
+
     children = survey.visit(branch, list)
     if is_probed {
       for leaf in children[1..] { survey.probe_branch(leaf, 1, list, () => 0) }
@@ -35,8 +40,11 @@ fn walk(height: Int, is_probed: Bool) {
 }
 
 fn main() {
-  walk(2000, false)
+  walk(2000)
 
   // Probed branches are kept apart from the others, and take more room and time.
-  walk(500, true)
+  walk(500, is_probed: true)
+
+  // Each depth then has a leftover, which ends up standing for one leaf.
+  walk(1200, is_hinted: true)
 }
