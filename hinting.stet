@@ -7,6 +7,10 @@ part of treesize
 // weights and the hints directly inside it have used that up.
 pub fn Survey.hint(edit self, branch: Branch, size: Weight) fails Refusal {
   claim fails Refusal.not_waiting == not (old self).is_waiting(branch)
+  claim fails Refusal.already_hinted
+    == ((old self).is_waiting(branch) and (old self).has_hint(branch))
+  claim succeeds == ((old self).is_waiting(branch) and not (old self).has_hint(branch))
+  claim if succeeds { @has_hint(branch) }
   claim if fails { identical(self, old self) }
 
   // However wrong a hint is, it's never counted as seen.
@@ -17,3 +21,5 @@ pub fn Survey.hint(edit self, branch: Branch, size: Weight) fails Refusal {
   @descents.hold(branch)
   @descents.release(@frontier.hint(branch, size))
 }
+
+pub spec fn Survey.has_hint(self, branch: Branch) -> Bool { @frontier.hints.has(branch) }

@@ -1,7 +1,7 @@
 // Laws about the caller's own closures, and about several calls in a row. This file is only here
 // for its proofs, and the package's users can't import it.
 import ./display/progress { hundredths_in }
-import ./treesize { Branch, Budget, Listing, Report, Survey }
+import ./treesize { Branch, Budget, Listing, Report, Survey, Weight }
 
 // Anything that a caller can do to a survey. Throughout, a listing that's none is one that fails.
 pub type Call =
@@ -10,6 +10,9 @@ pub type Call =
   | probe(Budget)
   | probe_branch(Branch, Budget)
   | report
+  | hint(Branch, Weight)
+  | watch(Branch)
+  | collect
 
 data Unreadable {}
 
@@ -39,6 +42,9 @@ fn make(
       _ = survey.probe_branch(branch, budget, node => listed(list(node)), random) catch _ { 0 }
     }
     :report => _ = survey.report()
+    :hint(branch, size) => survey.hint(branch, size) catch _ {}
+    :watch(branch) => survey.watch(branch) catch _ {}
+    :collect => _ = survey.collect()
   }
 
   0

@@ -195,7 +195,7 @@ fn Survey.pass(edit self, branch: Branch, weight: Weight, children: [Branch]) {
 pub fn Survey.report(edit self) -> Report {
   claim result.seen == @seen and @has_same_walk(old self)
   claim result.progress == @meter.shown and result.progress.is_complete() == @is_done()
-  claim result.remaining >= 0.0 and is_at_least(result.total, @seen)
+  claim 0.0 <= result.hinted <= result.remaining and is_at_least(result.total, @seen)
   claim if @seen < exact_limit or is_at_least(F64(@seen) + result.remaining, @seen) {
     result.total == F64(@seen) + result.remaining
   }

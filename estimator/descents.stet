@@ -20,6 +20,8 @@ pub spec fn Descents.get(self, branch: Branch) -> Descent<Node>? {
 
 // Returns a branch whose probe isn't held.
 pub fn Descents.first_ready(self) -> Branch? {
+  claim if result is some(branch) { @get(branch) is not none }
+
   if @ready.is_empty() { none } else { @ready.key_at(0) }
 }
 
@@ -40,7 +42,11 @@ pub fn Descents.hold(edit self, branch: Branch) {
 }
 
 pub fn Descents.release(edit self, branches: [Branch]) {
+  claim every branch: Branch { identical(@get(branch), (old self).get(branch)) }
+
   for branch in branches {
+    invariant every other: Branch { identical(@get(other), (old self).get(other)) }
+
     if @held.swap_remove(branch) is some(descent) { @ready[branch] = descent }
   }
 }

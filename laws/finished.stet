@@ -47,6 +47,16 @@ pub fn Walk.skip(edit self, branch: Branch) {
 
 pub fn Walk.report(edit self) { _ = @survey.report() }
 
+pub fn Walk.hint(edit self, branch: Branch, size: Weight) {
+  @survey.hint(branch, size) catch _ {}
+}
+
+pub fn Walk.watch(edit self, branch: Branch) {
+  @survey.watch(branch) catch _ {}
+}
+
+pub fn Walk.collect(edit self) { _ = @survey.collect() }
+
 // Returns each place that the probes tried to list, even if one of them was unreadable.
 pub fn Walk.probe(
   edit self,
