@@ -1,7 +1,7 @@
 // Laws about the caller's own closures, and about several calls in a row. This file is only here
 // for its proofs, and the package's users can't import it.
 import ./display/progress { hundredths_in }
-import ./treesize { Branch, Budget, Listing, Report, Survey, Weight }
+import ./treesize { Branch, Budget, Finished, Listing, Report, Survey, Weight }
 
 // Anything that a caller can do to a survey. Throughout, a listing that's none is one that fails.
 pub type Call =
@@ -29,6 +29,12 @@ fn make(
   claim survey.last_shown() >= (old survey).last_shown()
   claim every branch: Branch {
     if (old survey).has_passed(branch) { survey.has_passed(branch) }
+  }
+
+  claim every branch: Branch {
+    if (old survey).has_passed(branch) and survey.is_watched(branch) {
+      (old survey).is_watched(branch)
+    }
   }
 
   match call {
@@ -99,6 +105,29 @@ pub fn count_alongside(
   for call in calls { count += make(edit survey, call, list, random) }
 
   (survey.report(), count)
+}
+
+// Whatever happens between two collections, no branch is in both.
+pub fn collect_twice(
+  edit survey: Survey<Int>,
+  calls: [Call],
+  list: fn(Int) -> Listing<Int>?,
+  random: fn() -> u64,
+) -> (List<Finished<Int>>, List<Finished<Int>>) {
+  claim every first in result.0 {
+    every second in result.1 { first.branch != second.branch }
+  }
+
+  first = survey.collect()
+  for call in calls {
+    invariant every done in first {
+      survey.has_passed(done.branch) and not survey.is_watched(done.branch)
+    }
+
+    _ = make(edit survey, call, list, random)
+  }
+
+  (first, survey.collect())
 }
 
 // Each child waits as a new branch of its own, so the walk can't end while one is left.

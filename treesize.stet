@@ -72,6 +72,7 @@ pub type Survey<Node: Owned> {
   claim every branch, _ in @waiting { branch.number < @next_number }
   // A probe that was cut short is dropped when the walk reaches its branch.
   claim every branch: Branch { @descents.get(branch) is none or @waiting.has(branch) }
+  claim every branch: Branch { not @watches.has_top(branch) or @has_passed(branch) }
   // Progress never reaches completion early, or moves backward.
   claim if @meter.shown.is_complete() { @waiting.is_empty() }
   claim every pub method { @meter.shown.hundredths >= old @meter.shown.hundredths }

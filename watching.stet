@@ -23,5 +23,18 @@ pub fn Survey.watch(edit self, branch: Branch) fails Refusal {
 pub fn Survey.collect(edit self) -> List<Finished<Node>> {
   claim identical(self, Survey { ..old self, watches: @watches })
 
+  // A branch stops being watched just when it's handed over, which is after the walk has passed it.
+  claim every branch: Branch {
+    result.any(done => done.branch == branch)
+      == ((old self).is_watched(branch) and not @is_watched(branch))
+  }
+
+  claim every at, done in result {
+    @has_passed(done.branch) and result[..at].all(earlier => earlier.branch != done.branch)
+  }
+
   @watches.collect()
 }
+
+// Whether a branch has been watched, and not yet collected.
+pub spec fn Survey.is_watched(self, branch: Branch) -> Bool { @watches.has(branch) }

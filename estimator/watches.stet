@@ -18,6 +18,10 @@ pub type Watches<Node: Owned> {
   nearest: Map<Branch, Branch> = Map(),  // The watch at or above each waiting branch that has one.
   finished: List<Finished<Node>> = [],
 }
+  // A watch finishes only once.
+  claim every at, done in @finished {
+    not @open.has(done.branch) and not any_is(@finished[..at], done.branch)
+  }
 
 pub fn Watches.new() -> Watches<Node> { Watches {} }
 
@@ -25,12 +29,22 @@ pub fn Watches.is_idle(self) -> Bool { @nearest.is_empty() }
 
 // Watches a waiting branch. The new watch takes its place among what the outer one has pending.
 pub fn Watches.add(edit self, branch: Branch) {
+  proved require not @has_top(branch)
+
+  claim every other: Branch { other == branch or @has(other) == (old self).has(other) }
+  claim every other: Branch { @has_top(other) == (old self).has_top(other) }
+
   outer = @nearest.put(branch, branch)
   if outer != branch { @open[branch] = Watch { outer } }
 }
 
 // Records that the walk has visited or skipped a branch, and takes its node.
 pub fn Watches.pass(edit self, branch: Branch, take node: Node, weight: Int, children: [Branch]) {
+  claim every other: Branch { @has(other) == (old self).has(other) }
+  claim every other: Branch {
+    if @has_top(other) { other == branch or (old self).has_top(other) }
+  }
+
   top = @nearest.swap_remove(branch) else return
   for child in children { @nearest[child] = top }
 
@@ -45,6 +59,9 @@ pub fn Watches.collect(edit self) -> List<Finished<Node>> { replace(edit @finish
 
 // Finishes a watch, and each outer one that had nothing else pending.
 fn Watches.finish(edit self, innermost: Branch) {
+  claim every other: Branch { @has(other) == (old self).has(other) }
+  claim every other: Branch { @has_top(other) == (old self).has_top(other) }
+
   var branch = innermost
   loop {
     Watch { outer, node, weight, .. } = @open.swap_remove(branch) else panic("the watch is open")
@@ -56,4 +73,18 @@ fn Watches.finish(edit self, innermost: Branch) {
     watch.pending -= 1
     if watch.pending > 0 { return }
   }
+}
+
+// Whether a branch has been watched, and not yet collected.
+pub spec fn Watches.has(self, branch: Branch) -> Bool {
+  @open.has(branch) or any_is(@finished, branch)
+}
+
+// Whether such a branch's top node has been given up by the walk.
+pub spec fn Watches.has_top(self, branch: Branch) -> Bool {
+  (@open.get(branch) is some(watch) and watch.node is not none) or any_is(@finished, branch)
+}
+
+spec fn any_is<Node: Owned>(finished: [Finished<Node>], branch: Branch) -> Bool {
+  finished.any(done => done.branch == branch)
 }
