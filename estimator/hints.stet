@@ -2,6 +2,8 @@
 // no branch to stand for, since it can never count again. So a hint needs no link to an outer one,
 // and nesting costs no time.
 
+part right_hints
+
 import ./branch { Branch }
 
 // A leftover's set is shrunk when it falls to one part in this many of its peak.
@@ -67,26 +69,69 @@ fn Hints.draw(edit self, branch: Branch, amount: Int, children: [Branch]) -> Lis
 }
 
 fn Hints.cover(edit self, top: Branch, branches: [Branch]) {
-  edit leftover = @leftovers[top]
-  for branch in branches {
-    @nearest[branch] = top
-    leftover.branches.add(branch)
+  claim every branch: Branch {
+    @nearest.get(branch)
+      == if branches.has(branch) { some(top) } else { (old @nearest).get(branch) }
   }
 
-  leftover.peak = max(leftover.peak, leftover.branches.size)
+  claim every other: Branch {
+    @leftovers.has(other) == (old @leftovers).has(other)
+      and (other == top or identical(@leftovers.get(other), (old @leftovers).get(other)))
+  }
+
+  @leftovers[top].add(branches)
+  for branch in branches { @nearest[branch] = top }
 }
 
 // Removes a leftover, and returns the branches that it stood for. That happens to a branch only
 // once, so on average it takes constant time.
 fn Hints.forget(edit self, top: Branch) -> List<Branch> {
+  claim if (old @leftovers)[top].branches.is_empty() { identical(@nearest, old @nearest) }
+
   leftover = @leftovers.swap_remove(top) else panic("a branch's nearest leftover exists")
   @total -= leftover.size
   for branch in leftover.branches { @nearest.swap_remove(branch) }
   leftover.branches.keys()
 }
 
+fn Leftover.add(edit self, branches: [Branch]) {
+  claim every branch: Branch {
+    @branches.has(branch) == (branches.has(branch) or (old @branches).has(branch))
+  }
+
+  claim if are_distinct(branches) and branches.all(branch => not (old @branches).has(branch)) {
+    every truth: Truth {
+      @true_size(truth) == (old self).true_size(truth) + sum_in(truth, branches)
+    }
+  }
+
+  for at, branch in branches {
+    invariant every other: Branch {
+      @branches.has(other) == (branches[..at].has(other) or (old @branches).has(other))
+    }
+
+    invariant if are_distinct(branches) and branches.all(other => not (old @branches).has(other)) {
+      @branches.keys() == (old @branches).keys() + branches[..at]
+    }
+
+    @branches.add(branch)
+  }
+
+  @peak = max(@peak, @branches.size)
+}
+
 // Frees the spare room too, which over all leftovers could be a slot for every node of the tree.
 fn Leftover.remove(edit self, branch: Branch) {
+  claim every other: Branch {
+    @branches.has(other) == (other != branch and (old @branches).has(other))
+  }
+
+  claim if (old @branches).has(branch) {
+    every truth: Truth {
+      @true_size(truth) == (old self).true_size(truth) - size_in(truth, branch)
+    }
+  }
+
   @branches.swap_remove(branch)
   if @branches.size <= @peak / max_slack {
     @branches.shrink_to_fit()
