@@ -96,6 +96,7 @@ pub fn Survey.is_waiting(self, branch: Branch) -> Bool { @waiting.has(branch) }
 pub fn Survey.is_done(self) -> Bool {
   claim result == every branch: Branch { not @is_waiting(branch) }
 
+  // If the map isn't empty, its first key is a branch that waits.
   prove if not @waiting.is_empty() { @is_waiting(@waiting.key_at(0)) }
   @waiting.is_empty()
 }

@@ -106,10 +106,6 @@ fn Leftover.add(edit self, branches: [Branch]) {
   }
 
   for at, branch in branches {
-    invariant every other: Branch {
-      @branches.has(other) == (branches[..at].has(other) or (old @branches).has(other))
-    }
-
     invariant if are_distinct(branches) and branches.all(other => not (old @branches).has(other)) {
       @branches.keys() == (old @branches).keys() + branches[..at]
     }
