@@ -34,6 +34,47 @@ demo/main.stet scans a real folder, and skips what it can't read:
 
     stet build demo/main.stet -o tmp/demo && tmp/demo FOLDER
 
+## Using the sizes from last time
+If you walk much the same tree again, *watch* branches in one walk to learn their sizes, and give those to the next as *hints*. Here the first walk has to guess, and the second knows its total from the start.
+
+```stet
+// Walks the staircase with last time's sizes as hints, and returns the sizes for next time.
+fn walk(known: Map<Int, Int>) -> Map<Int, Int> {
+  var survey = Survey<Int>.new(22), rng = random.new(1), stack = [root].list()
+  while stack.pop() is some(branch) {
+    if branch.depth <= 2 {
+      survey.watch(branch)
+      if survey.node(branch) is some(node) and known.get(node) is some(size) {
+        survey.hint(branch, size)
+      }
+    }
+
+    if survey.seen % 100_000 == 0 {
+      survey.probe(5000, moves, () => rng.next())
+      report = survey.report()
+      Console.print("{report.progress} of {report.total.to_fixed(0)} nodes")
+    }
+
+    stack.append(survey.visit(branch, moves))
+  }
+
+  Map.of(survey.collect(), finished => (finished.node, finished.weight))
+}
+
+fn main() {
+  sizes = walk(Map())
+  _ = walk(sizes)
+}
+```
+
+**Hints are trusted.** No probe checks them, and they add nothing to the spread. So one that's too low brings the bar near its end early, and since the bar never moves backward, it waits there for the rest of the walk.
+
+- A waiting branch with a hint counts as that size, top node included, whatever probes say.
+- Once it's visited, its hint has a *leftover*. Each node that you visit takes its weight from the nearest hint at or above it, and each new hint takes its size from the nearest one above it. A skip takes nothing, and nothing is given back.
+- While a leftover is above 0, it stands for all the unhinted waiting branches whose nearest hint that is, and counts once. When none of those waits, it counts for nothing.
+- At 0 or less it's used up. Its branches are then estimated and probed as usual, and no outer hint stands for them. Hints inside it still count.
+- A branch is *covered* if it has a hint, or a leftover stands for it. It's then never the neediest, is probed only by `probe_branch`, and isn't among the probed branches from which others are guessed. It keeps its probes, and passes them to its children.
+
 ## The calls
 You describe your tree with a function, `list`, that turns a node into a `Listing { children, weight }`. Leave the weight out to count nodes, or give one to measure something else, such as bytes. Probes call `list` too, so give them a version that does no real work. It has to list the children in the same order, or what probes found is credited to the wrong ones. A branch is *waiting* from when the walk finds it until the walk visits or skips it, and at first only `root` is.
 
@@ -42,16 +83,19 @@ You describe your tree with a function, `list`, that turns a node into a `Listin
 | `visit(branch, list)` | Counts a waiting branch's top node, and returns a branch for each child. |
 | `skip(branch)` | Leaves a waiting branch out, as when a search prunes it. |
 | `probe(budget, list, random)` | Probes the neediest branches, listing at most `budget` nodes, and returns how many it listed. A probe that's cut short goes on in the next call. |
-| `report()` | Returns what's `seen`, the estimated `remaining` and `total`, their `spread` (a standard error), and the `progress`. Once the walk ends, its `exact_total()` is the total as an Int. |
-| `neediest(random_number)` | Returns the waiting branch that most needs another probe: a large one, with few probes or probes that disagree. |
+| `report()` | Returns what's `seen`, the estimated `remaining` and `total`, how much of what remains is `hinted`, the `spread` of the rest (a standard error), and the `progress`. Once the walk ends, its `exact_total()` is the total as an Int. |
+| `neediest(random_number)` | Returns the uncovered waiting branch that most needs another probe: a large one, with few probes or probes that disagree. |
 | `probe_branch(branch, budget, list, random)` | Probes a waiting branch that you choose. |
 | `probe_results(branch)` | Returns the `count`, `mean` and `spread` (a standard deviation) of one branch's probes. |
+| `hint(branch, size)` | Says what size you expect of a waiting branch, as a whole number from 0 up. |
+| `watch(branch)` | Asks for a waiting branch's exact size. It's *finished* once it and all the branches found inside it are visited or skipped. Watching it again changes nothing. |
+| `collect()` | Hands over the watched branches that have finished since the last call, in that order, inner before outer. Each is a `Finished { branch, node, weight }`, with the weight that you visited in it. |
 | `node(branch)` | Returns a waiting branch's node. To list it elsewhere, as on a worker, follow up with `visit(branch, _ => listing)`. |
 | `is_waiting(branch)`, `is_done()`, `seen` | Say where the walk is. |
 
 Progress prints as `42.17%`. It has `is_complete()`, and `out_of(40)` says how many of a bar's 40 cells to fill. A bar needs at least one cell, or that call panics. If the estimate rises, progress waits for the walk. If it drops, progress catches up over the rest of the walk.
 
-Visiting, skipping or probing a branch that isn't waiting fails with `:not_waiting`. A visit fails with `:too_heavy` if `seen` would overflow an Int. A failure of `list` passes through to you. It ends a call that probes, and that branch is then probed less often. Use a branch only with the survey that it came from, since another may take it for one of its own.
+Visiting, skipping, probing, hinting or watching a branch that isn't waiting fails with `:not_waiting`. A second hint for a waiting branch fails with `:already_hinted`. A visit fails with `:too_heavy` if `seen` would overflow an Int. A failure of `list` passes through to you. It ends a call that probes, and that branch is then probed less often. Use a branch only with the survey that it came from, since another may take it for one of its own.
 
 A random number's lowest bits choose the child, so they have to be random too. A float scaled up to a u64 won't do, and nor will a plain linear congruential generator.
 
@@ -60,13 +104,15 @@ A random number's lowest bits choose the child, so they have to be random too. A
 - Make the first budget larger than the tree is deep. A probe that's cut short is lost when its branch is visited, so in a deep and narrow tree, small budgets may never reach a leaf.
 - Probes can miss a huge branch that hides among small ones, which is common in real folders. The estimate and its spread are then both too low, until a probe or the walk finds it. The bar runs ahead meanwhile, and may wait near its end for most of the walk.
 - When you visit a branch, its first 256 probes pass to its children, and so does the first probe through any child that those missed. A find that's two or more levels down may still be lost, since the probes that its child inherits may all have gone another way.
-- A branch with no probe is guessed from the probed ones at its depth. Those may not be typical if you choose them yourself, or if the walk isn't depth first and some nodes have far more children than others. The estimate can then be off by many times its spread.
+- A branch with no probe is guessed from the uncovered probed ones at its depth. Those may not be typical if you choose them yourself, or if the walk isn't depth first and some nodes have far more children than others. The estimate can then be off by many times its spread.
+- An estimate that nothing at all is left has an infinite spread, even if it rests on hints of 0, unless probes have seen that it's so.
 - Estimates are floats, so they reach 1e308, and beyond that are infinity. `seen` and `exact_total()` are exact Ints. `total` is a float, so if a walk ends on a count above 2^53 that no float holds, `total` is the next float up.
 - A visit takes 0.1 to 1 microsecond, apart from your `list`. A report, or choosing where to probe, takes time in proportion to the number of depths from the shallowest waiting branch to the deepest. Depths above or below those cost no time, unless a probe goes into them. Memory grows with the greatest depth reached and the most branches that wait at once, each of which keeps at most 256 probes and one more for each of its children.
+- On average, no call slows with the number of hints and watches, or with how deeply they nest. A walk that hints and watches every branch takes about three or four times as long, apart from your `list`. A hinted or watched branch takes memory until it's finished and, if watched, collected.
 
 ## What's proved
 These hold for any sequence of calls, in which any listing may fail. The proofs are checked for nodes of type Int (proved.stet), except where a line says otherwise. They're about calls that return or fail, and don't rule out a panic. None of them says that an estimate, or the progress before the end, is near the truth.
-- `seen` is the sum of the visited nodes' weights. No branch is counted twice, and probes count nothing.
+- `seen` is the sum of the visited nodes' weights. No branch is counted twice, and probes and hints count nothing, however wrong they are.
 - Every child of a visited node waits until it's visited or skipped, and the walk is done just when no branch waits.
 - `exact_total()` is none until the walk is done, and is then `seen`. `total` ends as `seen` too, if that's below 2^53.
 - `total` is the float sum of `seen` and `remaining`, unless `seen` is 2^53 or more and that sum rounds to below it.
@@ -76,19 +122,24 @@ These hold for any sequence of calls, in which any listing may fail. The proofs 
 - A visited or skipped branch never waits again. Visiting or skipping it leaves the other branches' nodes, and their cut-short probes, as they were.
 - A call that probes never calls `list` more often than its budget, and returns the true number of calls.
 - A branch keeps at most 256 probes and one more for each child that its latest probe saw. While its number of children stays the same, the probes that it keeps include one through each child that a finished probe went through. This is proved of the store that holds them (estimator/kept_trails.stet). Putting them there, and handing them to the children, are only tested.
+- A hint is accepted just when its branch is waiting and has none, and a watch just when its branch is waiting. A refused hint or watch, or a failed visit, changes nothing. Watching and collecting change nothing that an estimate uses.
+- No watched branch is handed over twice, or before its top node is visited or skipped. That it's handed over just when all of it is finished, and with the right weight, is only tested.
+- If the top has a hint, every hint is right, nothing is skipped and no node weighs 0, then every waiting branch stays covered, and the hints and leftovers add up to exactly the weight that hasn't been visited. This is proved one call at a time, of the store that holds them (estimator/right_hints.stet). That the survey feeds it rightly, and so reports the true total, is only tested.
 
 ## What's checked on every call
 - No estimate is negative or NaN. From that, it's proved that the total is never below `seen`, at any size and with no rounding in the comparison.
 - The neediest branch is a waiting one.
 
 ## What's only tested
-- The estimates, the spread and the choice of the neediest branch, against hand-worked cases, searches of known size, and a plain estimator on generated walks (tests/plain_estimator.tests).
+- The estimates, the spread and the choice of the neediest branch, against hand-worked cases, searches of known size, and a plain estimator on generated walks (tests/plain_estimator.tests). That includes what wrong hints and used-up leftovers count for, and that a covered branch is never the neediest and gets none of `probe`'s budget.
+- When watched branches are handed over, in what order and with what weight, against a plain record of generated walks (tests/watching.tests).
 - That rounding a total up takes just one step, to the next float.
 - That probes spend their whole budget unless a listing fails or there's nothing left to learn, and that a branch whose listings fail doesn't keep the others from their turn.
 - All of the rules together, on generated walks in which listings fail and the tree changes (tests/model.tests).
 - That progress moves before the end, but never on a mere guess that nothing is left.
 - That progress keeps close to the truth, and that the spread matches the real error. Both are tested only on the queens' search, which is an even tree.
 - Which probes each child inherits from a visit.
-- That a depth gives its memory back as the walk empties it. test/memory.stet holds a walk of 20 million nodes to a peak of under 400 MB.
+- That a depth gives its memory back as the walk empties it. test/memory.stet holds a walk of 20 million nodes to a peak of under 400 MB, and likewise one of 12 million with a hint and a watch at each depth.
 - That depths above or below all the waiting branches cost no time (test/finished_depths.stet), and that passing over them changes no estimate.
 - Trees that are a million nodes wide or 100,000 deep (test/large.stet).
+- That hinting and watching all of 1,100,000 branches, nested 100,000 deep, makes a walk at most ten times as slow, and that other calls don't slow beside many hints and watches (test/hints_and_watches.stet).

@@ -111,3 +111,15 @@ test "a branch's probes count again once it's uncovered, and one that was cut sh
   survey.probe(1, binary, () => 0)
   expect survey.probe_results(found[0])?.count == 2
 }
+
+test "a hint that's too low brings the bar near its end early, but never completes it" {
+  var survey = hinted_top(50), stack = [root].list()
+  while stack.pop() is some(branch) {
+    stack.append(survey.visit(branch, hundred))
+    progress = survey.report().progress
+    expect progress.is_complete() == (survey.seen == 100)
+    if survey.seen >= 49 { expect progress.out_of(100) >= 98 }
+  }
+
+  expect survey.report().exact_total() == 100
+}
