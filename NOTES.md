@@ -1,13 +1,11 @@
 # Notes
 
 ## Open questions about the spec
-1. If the uncovered branches are guessed to hold nothing, but hints say that something is left, should the spread be infinite? I took "nothing at all" to mean the whole estimate, hints included. So the spread is finite, and the bar moves.
-2. If hints of 0 say that nothing is left, and probes have seen the whole of every waiting branch, is the spread infinite? It's 0 if those probes found nothing too, as it is without hints. It's infinite if they found some weight.
-3. Should the nodes that probes meet in a covered branch count toward the typical shape of their depth, which is the guess where no uncovered branch has a probe? They do, as the nodes visited there do. So a large covered branch can still raise that guess.
+1. What should happen if a top is added after the walk has ended? Once a report has shown completion, the bar would have to move backward or stay complete too early, against rules 3 and 4. So the top is then refused with `:already_complete`, and needs a new survey. If nothing waits but no report has said so yet, the top is accepted and the walk goes on.
 
 ## Rules that must always hold
 1. The estimated total is never below what I've already seen.
-2. Once my walk ends, the total is exact: each node that I visited counts once, and no probe counts.
+2. Once my walk ends, the total is exact: each node that I visited, under any top, counts once, and no probe counts.
 3. My progress bar never moves backward.
 4. It shows completion when my walk ends, and never before.
 5. A probe never enters a branch that I've finished.
@@ -15,9 +13,10 @@
 7. When I visit a branch that hasn't changed, each child that one of its finished probes went through still has a probe.
 8. However long I probe, a branch keeps at most 256 probes and one more for each child.
 9. Memory grows only with the depth and the most branches that wait at once, along with the probes that those keep. A hinted or watched branch may also take memory until it's finished and, if watched, collected.
-10. If I hint the top, all my hints are right, I skip nothing and no node weighs 0, every report gives the true total, up to rounding.
+10. If I hint each top as soon as I have it, all my hints are right, I skip nothing and no node weighs 0, every report gives the true total of the tops so far, up to rounding.
 11. Each watched branch is handed over just once, only when it's finished, and with exactly the weight that I visited in it.
 12. However wrong my hints are, none is ever counted as seen.
+13. What I visit or hint under one top never changes a leftover or a watched weight under another.
 
 ## Other rules that a user would notice
 - Each node has one weight, which is 1 unless the caller gives another. A survey measures nodes or weight, and not both at once.
@@ -31,7 +30,9 @@
 - An uncovered branch at a depth that nothing has explored is guessed to weigh 1, and is the neediest until a probe has tried it.
 - A skipped branch counts as an empty one when others at its depth are guessed without probes.
 - A guess that rests on one probe, or on none, is taken to be off by its own size.
-- An estimate that nothing at all is left has an infinite spread, unless probes have seen the whole of every waiting branch and found nothing.
+- An estimate that nothing at all is left has an infinite spread, unless probes have seen the whole of every waiting branch and found nothing. So hints of 0 have an infinite spread if probes found some weight there.
+- "Nothing at all" means the whole estimate, hints included. If the uncovered branches are guessed to hold nothing but hints say that something is left, the spread is finite and the bar moves.
+- The nodes that probes or visits meet in a covered branch count toward the typical shape of their depth, which is the guess where no uncovered branch has a probe.
 - A probe that meets no fork has seen its whole branch, which isn't probed again. Earlier probes that saw something else there are dropped.
 - When a branch is visited, its first 256 probes pass to its children. So does the first probe through any child that none of those went through. A probe that saw another number of children than the visit does is dropped, and doesn't count as having gone through one.
 - If a branch's number of children changes between probes, a child's extra probe gives way to the next one through that child that sees another number. It's dropped once a probe finds that the child's position is gone.
@@ -47,3 +48,7 @@
 - Hints are summed exactly, even beyond what an Int holds, and the sum is rounded only for a report.
 - Watching or hinting a branch that isn't waiting fails with `:not_waiting`, even if it had a hint. A second hint for a waiting branch fails with `:already_hinted`, even if it's the same size. A refusal or a failed visit changes nothing.
 - On average, no call slows with the number of hints and watches, or with how deeply they nest.
+- An added top is a new waiting branch at the first top's depth, even if its node equals another's. It's estimated and chosen for probes as any branch at that depth is, and reports cover all the tops together.
+- Adding a top lists nothing and counts nothing as seen. The branches that were waiting keep their probes, hints and watches.
+- A top lies inside no other branch. No other top's hint or leftover stands for it, and a watch on another top doesn't wait for it.
+- On average, adding, visiting or skipping a top takes no longer for how deep the other tops' walks have gone.
