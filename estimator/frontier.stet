@@ -14,14 +14,14 @@ import ./trail { Step, Trail }
 // A size, the part of it that rests on hints, and its standard error.
 pub data Estimate { size: Amount = 0.0, hinted: Amount = 0.0, error: Amount = 0.0 }
 
-// Each list has an item for every depth that has been reached. Branches wait only at the depths in
-// `start..end`. Below those, only a probe can change a profile, so the typical sizes are saved.
+// Each list has an item for every depth that has been reached. Branches wait only at depths less
+// than `end`. From there on, only a probe can change a profile, so the typical sizes are saved.
 pub type Frontier {
   levels: List<Level> = [],
   profiles: List<Profile> = [],
   saved_sizes: List<Amount> = [],  // Up to date from `end` on.
-  start: Size = 0,
   end: Size = 0,
+  uncovered_count: Size = 0,  // How many branches the levels hold.
   pub readonly hints: Hints = Hints(),
   shelf: Shelf = Shelf(),  // A branch waits here if the hints cover it, and otherwise in its level.
 }
@@ -30,15 +30,26 @@ pub fn Frontier.new() -> Frontier { Frontier {} }
 
 pub fn Frontier.add(edit self, branch: Branch, is_covered: Bool = false) {
   @reach(branch.depth)
-  if is_covered { @shelf.add(branch, none) } else { @levels[branch.depth].add(branch) }
+  if is_covered {
+    @shelf.add(branch, none)
+  } else {
+    @levels[branch.depth].add(branch)
+    @uncovered_count += 1
+  }
+
   @end = max(@end, branch.depth + 1)
 }
 
 // Gives a hint to a waiting branch that has none. Returns the branches that this uncovers.
 pub fn Frontier.hint(edit self, branch: Branch, size: Int) -> List<Branch> {
-  if not @hints.covers(branch) { @shelf.add(branch, @levels[branch.depth].withdraw(branch)) }
+  if not @hints.covers(branch) {
+    @shelf.add(branch, @levels[branch.depth].withdraw(branch))
+    @uncovered_count -= 1
+  }
+
   uncovered = @hints.add(branch, size)
   @unshelve(uncovered)
+  @drop_empty_end()
   uncovered
 }
 
@@ -54,7 +65,8 @@ pub fn Frontier.advance(
   if @hints.covers(branch) { return @advance_covered(branch, weight, children) }
   for child in children { @add(child) }
   @hand_on(@levels[branch.depth].remove(branch), children)
-  @drop_empty_ends()
+  @uncovered_count -= 1
+  @drop_empty_end()
   []
 }
 
@@ -68,7 +80,7 @@ fn Frontier.advance_covered(
   @unshelve(uncovered)
   for child in children { @add(child, @hints.covers(child)) }
   if @shelf.remove(branch) is some(findings) { @hand_on(findings.into_trails(), children) }
-  @drop_empty_ends()
+  @drop_empty_end()
   uncovered
 }
 
@@ -80,6 +92,7 @@ inline fn Frontier.hand_on(edit self, take trails: List<Trail>, children: [Branc
 }
 
 fn Frontier.unshelve(edit self, branches: [Branch]) {
+  @uncovered_count += branches.size
   for branch in branches {
     match @shelf.remove(branch) {
       some(findings) => @levels[branch.depth].add_tried(branch, findings)
@@ -154,19 +167,25 @@ fn Frontier.unexplored_level(self) -> read Level? {
 }
 
 // Visits each level that has branches, with the size that the profiles suggest for one of them.
+// It goes up from the deepest, and stops once it has met all their branches.
 fn Frontier.each_level(self, visit: fn(Level, Amount)) {
-  var typical_size = @saved_size(@end)
-  for depth in reverse @start..@end {
+  if @uncovered_count == 0 { return }
+  var typical_size = @saved_size(@end), unmet = @uncovered_count
+  for depth in reverse 0..@end {
     level = @levels[depth]
     typical_size = @profiles[depth].typical_size(typical_size)
-    if not level.is_empty() { visit(level, typical_size) }
+    if level.is_empty() { continue }
+    visit(level, typical_size)
+    unmet -= level.size()
+    if unmet == 0 { return }
   }
 }
 
-// A visit extends the waiting depths by at most one, so on average this takes constant time.
-fn Frontier.drop_empty_ends(edit self) {
-  while @start < @end and @is_empty_at(@start) { @start += 1 }
-  while @start < @end and @is_empty_at(@end - 1) {
+// A visit extends the waiting depths by at most one, so on average this takes constant time. It's
+// put off while the levels are empty, so that a walk's last visit needn't climb back to the top.
+fn Frontier.drop_empty_end(edit self) {
+  if @uncovered_count == 0 { return }
+  while @is_empty_at(@end - 1) {
     @end -= 1
     @save_size(@end)
   }

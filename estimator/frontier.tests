@@ -20,7 +20,11 @@ test "a level gives its memory back once the walk has emptied it" {
 }
 
 // A pick chooses among the waiting branches. A probe forks in two at each step but its last.
-type Move = visit(pick: u8, weight: u8, width: Width) | probe(pick: u8, weight: u8, length: Length)
+type Move =
+  | visit(pick: u8, weight: u8, width: Width)
+  | probe(pick: u8, weight: u8, length: Length)
+  | hint(pick: u8, size: u8)
+
 type Width = Int where 0 <= it <= 2
 type Length = Int where 0 <= it <= 8
 
@@ -42,17 +46,28 @@ test "passing over the depths where nothing waits changes no typical size" (move
         steps.push(Step { weight, child_count: 0, chosen: none })
         frontier.record(waiting[Int(pick) % waiting.size], steps)
       }
+      :hint(pick, size) => {
+        branch = waiting[Int(pick) % waiting.size]
+        if not frontier.hints.has(branch) { _ = frontier.hint(branch, size) }
+      }
     }
 
+    uncovered = waiting.filter(branch => not frontier.hints.covers(branch))
     var expected = List<Amount>(), found = List<Amount>(), size: Amount = 0.0
     for depth, profile in reverse frontier.profiles {
       size = profile.typical_size(size)
-      if waiting.any(branch => branch.depth == depth) { expected.push(size) }
+      if uncovered.any(branch => branch.depth == depth) { expected.push(size) }
     }
 
     frontier.each_level((_, typical_size) => found.push(typical_size))
-    expect found == expected
-    expect waiting.map(branch => branch.depth).min() == frontier.start
-    expect waiting.map(branch => branch.depth).max() == frontier.end - 1
+    expect found == expected and frontier.uncovered_count == uncovered.size
+    expect uncovered.is_empty() or waiting.map(branch => branch.depth).max() == frontier.end - 1
+
+    // A decoy just above the shallowest waiting branch shows whether that depth is looked at.
+    if waiting.map(branch => branch.depth).min() is some(shallowest) and shallowest > 0 {
+      var baited = copy frontier
+      baited.levels[shallowest - 1].add(root)
+      baited.each_level((level, _) => expect level != baited.levels[shallowest - 1])
+    }
   }
 }

@@ -126,7 +126,7 @@ fn Level.sizes(self, typical_size: Amount) -> Sample {
   if @probed_count() == 0 { Sample.single(typical_size) } else { @tallies.total().sizes }
 }
 
-fn Level.size(self) -> Size { @untried.size + @tried.size }
+pub fn Level.size(self) -> Size { @untried.size + @tried.size }
 
 fn Level.branch_count(self) -> Amount { F64(@size()) }
 
