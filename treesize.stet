@@ -40,13 +40,13 @@ pub data Report {
   progress: Progress,
 }
 
-// The size of the whole tree, or none until the walk ends. Above 2^53, `total` may be too coarse
-// to hold it.
+// The weight visited under all the tops, or none until the walk ends. Above 2^53, `total` may be
+// too coarse to hold it.
 pub fn Report.exact_total(self) -> Weight? {
   if @progress.is_complete() { @seen } else { none }
 }
 
-pub type Refusal = not_waiting | too_heavy | already_hinted
+pub type Refusal = not_waiting | too_heavy | already_hinted | already_complete
 
 Refusal is Shown {
   fn text(self) -> Text {
@@ -54,12 +54,13 @@ Refusal is Shown {
       :not_waiting => "that branch has already been visited or skipped"
       :too_heavy => "the weights add up to more than an Int can hold"
       :already_hinted => "that branch already has a hint"
+      :already_complete => "a report has already shown that the walk is complete"
     }
   }
 }
 
-// Follows one walk of one tree. A branch is waiting from when the walk finds it until the walk
-// visits or skips it.
+// Follows one walk of one or more trees. A branch is waiting from when the walk finds it, or it's
+// added as a top, until the walk visits or skips it.
 pub type Survey<Node: Owned> {
   waiting: Map<Branch, Node>,
   descents: Descents<Node> = Descents.new(),
@@ -77,7 +78,7 @@ pub type Survey<Node: Owned> {
   claim if @meter.shown.is_complete() { @waiting.is_empty() }
   claim every pub method { @meter.shown.hundredths >= old @meter.shown.hundredths }
 
-// The branch that's the whole tree, where every walk starts.
+// The branch for the first top, where every walk starts.
 pub const root: Branch = branches.root
 
 pub fn Survey.new(take top: Node) -> Survey<Node> {
@@ -89,6 +90,17 @@ pub fn Survey.new(take top: Node) -> Survey<Node> {
   var frontier = Frontier()
   frontier.add(root)
   Survey { waiting, next_number: root.number + 1, frontier }
+}
+
+// Adds another tree to the walk, and returns a waiting branch for it, which lies inside no other.
+// It's refused once a report has shown completion, since progress can't be taken back.
+pub fn Survey.add_top(edit self, take top: Node) -> Branch fails Refusal {
+  if @meter.shown.is_complete() { fail :already_complete }
+  branch = branches.new_top(@next_number)
+  @next_number += 1
+  @waiting[branch] = top
+  @frontier.add_top(branch)
+  branch
 }
 
 pub fn Survey.is_waiting(self, branch: Branch) -> Bool { @waiting.has(branch) }

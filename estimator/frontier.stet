@@ -40,6 +40,12 @@ pub fn Frontier.add(edit self, branch: Branch, is_covered: Bool = false) {
   @end = max(@end, branch.depth + 1)
 }
 
+// Adds a top to a walk that has begun, in which the levels may have been empty.
+pub fn Frontier.add_top(edit self, top: Branch) {
+  @add(top)
+  @drop_empty_end()
+}
+
 // Gives a hint to a waiting branch that has none. Returns the branches that this uncovers.
 pub fn Frontier.hint(edit self, branch: Branch, size: Int) -> List<Branch> {
   if not @hints.covers(branch) {

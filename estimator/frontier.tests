@@ -1,4 +1,4 @@
-import ./branch { child_of, root }
+import ./branch { child_of, new_top, root }
 
 // A test can't see spare capacity, but a level that has had probes differs from a new one in the
 // room that it keeps for their tallies.
@@ -24,6 +24,7 @@ type Move =
   | visit(pick: u8, weight: u8, width: Width)
   | probe(pick: u8, weight: u8, length: Length)
   | hint(pick: u8, size: u8)
+  | add_top
 
 type Width = Int where 0 <= it <= 2
 type Length = Int where 0 <= it <= 8
@@ -49,6 +50,11 @@ test "passing over the depths where nothing waits changes no typical size" (move
       :hint(pick, size) => {
         branch = waiting[Int(pick) % waiting.size]
         if not frontier.hints.has(branch) { _ = frontier.hint(branch, size) }
+      }
+      :add_top => {
+        number += 1
+        frontier.add_top(new_top(number))
+        waiting.push(new_top(number))
       }
     }
 

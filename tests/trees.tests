@@ -30,12 +30,14 @@ pub fn queens(placed: List<Int>, size: Int) -> Listing<List<Int>> {
   Listing { children }
 }
 
-// Lists a tree of 100 nodes. Its top has a leaf A, B with two leaves, and C with 94 leaves.
+// Lists a tree of 100 nodes. Its top has a leaf A, B with two leaves, and C with 94 leaves. X is
+// a tree apart, with nine leaves.
 pub fn hundred(node: Text) -> Listing<Text> {
   match node {
     "top" => Listing { children: ["A", "B", "C"] }
     "B" => Listing { children: List.filled(2, "leaf of B") }
     "C" => Listing { children: List.filled(94, "leaf of C") }
+    "X" => Listing { children: List.filled(9, "leaf of X") }
     else => Listing { children: [] }
   }
 }
