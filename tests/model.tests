@@ -2,7 +2,7 @@
 import random
 import treesize { Branch, Listing, Report, Survey, Weight, root }
 
-// Nodes are numbered from the root, and each later one hangs under an earlier one.
+// Nodes are numbered from the root, and each later one hangs under an earlier one or is a top.
 type Tree {
   parents: List<Int?>,
   weights: List<Int>,
@@ -21,6 +21,14 @@ fn Tree.new(root_weight: u32, others: [(u8, u32)]) -> Tree {
   }
 
   tree
+}
+
+// Plants another tree beside those that are there, and returns its top.
+fn Tree.plant(edit self, other: Tree) -> Int {
+  top = @parents.size
+  @parents.append(other.parents.map(parent => parent.map(node => top + node)))
+  @weights.extend(other.weights)
+  top
 }
 
 fn Tree.list(self, node: Int) -> Listing<Int> {
@@ -245,14 +253,25 @@ fn Tree.size_of(self, top: Int) -> Int {
   @weights[top] + @list(top).children.sum(child => @size_of(child))
 }
 
-test "if the top has a hint and every hint is right, every report gives the true total" (
+fn weighty_tree(others: [(u8, u32)]) -> Tree {
+  Tree(1, others.map(((pick, weight)) => (pick, max(weight, 1))))
+}
+
+test "if each top has a hint and every hint is right, every report gives the true total" (
   others: List<(u8, u32)>,
+  saplings: [Sapling?; 4],
   seed: u8,
 ) {
-  tree = Tree(1, others.map(((pick, weight)) => (pick, max(weight, 1))))
+  var tree = weighty_tree(others), unplanted = saplings.filter_map(it => it)
   var walk = Walk { survey: Survey<Int>.new(0), waiting: [(root, 0)] }, rng = random.new(seed)
   walk.hint(0, tree.size_of(0))
   while not walk.waiting.is_empty() {
+    if rng.below(6) == 0 and unplanted.pop() is some(sapling) {
+      top = tree.plant(weighty_tree(sapling))
+      walk.add_top(top)
+      walk.hint(walk.waiting.size - 1, tree.size_of(top))
+    }
+
     position = rng.below(min(walk.waiting.size, 256))
     match rng.below(5) {
       0 => walk.hint(position, tree.size_of(walk.waiting[position].1))
@@ -264,5 +283,40 @@ test "if the top has a hint and every hint is right, every report gives the true
     report = walk.survey.report()
     expect report.total == F64(tree.weights.sum())
     expect report.hinted == report.remaining and report.spread == 0.0
+  }
+}
+
+// Adds a top to the walk, unless a report has shown its end.
+fn Walk.add_top(edit self, top: Int) {
+  if @shown == 10_000 {
+    expect @survey.add_top(top) fails :already_complete
+  } else {
+    @waiting.push((@survey.add_top(top), top))
+  }
+}
+
+// The nodes below a top, as for `Tree.new`.
+type Sapling = List<(u8, u32)> where it.size <= 8
+
+// A top may come just after the last visit, with or without a report in between.
+test "the rules hold as tops are added, even when nothing waits" (
+  steps: List<(Call, Weight?, Sapling?, Bool)>,
+  seed: u8,
+) {
+  var tree = Tree(1, [(0, 1), (0, 1)])
+  var walk = Walk { survey: Survey<Int>.new(0), waiting: [(root, 0)] }, rng = random.new(seed)
+  for (call, hint, sapling, is_checked) in steps {
+    if sapling is some(others) { walk.add_top(tree.plant(Tree(1, others))) }
+    if not walk.waiting.is_empty() {
+      if hint is some(size) { walk.hint(rng.below(walk.waiting.size), size) }
+      walk.make(call, tree, edit rng)
+    }
+
+    if is_checked { walk.check(tree, rng.next()) }
+  }
+
+  while not walk.waiting.is_empty() {
+    walk.make(:visit(u8(rng.below(256))), tree, edit rng)
+    walk.check(tree, rng.next())
   }
 }

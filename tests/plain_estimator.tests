@@ -3,7 +3,7 @@
 import random
 import treesize { Branch, Listing, Survey, root }
 
-// The position of each child on the way down from the top.
+// The number of a top, and then the position of each child on the way down from it.
 type Place = List<Int>
 
 // What one listing found.
@@ -14,7 +14,7 @@ fn sight(place: Place, seed: Int) -> Sighting {
   var number = seed
   for position in place { number = number * 5 + position + 1 }
   var rng = random.new(number)
-  child_count = if place.is_empty() { 4 } else if place.size < 4 { rng.below(4) } else { 0 }
+  child_count = if place.size == 1 { 4 } else if place.size < 5 { rng.below(4) } else { 0 }
   Sighting { place, weight: rng.below(10), child_count }
 }
 
@@ -250,6 +250,14 @@ test "they still are with hints, however wrong, and watches" (seed: u32) {
   compare_walks(seed, 0, has_hints: true)
 }
 
+test "they still are with tops that are added along the way" (seed: u32, has_hints: Bool) {
+  compare_walks(seed, 0, has_hints, adds_tops: true)
+}
+
+fn Model.add_top(edit self, edit survey: Survey<Place>, number: Int) {
+  @waiting.push(Waiting { branch: survey.add_top([number]), place: [number] })
+}
+
 // Watches a branch or gives it a hint, which is often 0 or small enough to be used up.
 fn Model.annotate(edit self, edit survey: Survey<Place>, edit rng: random.Rng) {
   Waiting { branch, place, .. } = copy @waiting[rng.below(@waiting.size)]
@@ -267,15 +275,20 @@ fn Model.annotate(edit self, edit survey: Survey<Place>, edit rng: random.Rng) {
 }
 
 // The walk starts with some probes that all take one path, so that only later ones find the rest.
-fn compare_walks(seed: u32, first_probes: Int, has_hints: Bool = false) {
-  var survey = Survey<Place>.new([]), rng = random.new(seed), dice = random.new(Int(seed) + 1)
-  var model = Model { waiting: [Waiting { branch: root, place: [] }] }, tree = Int(seed)
+fn compare_walks(seed: u32, first_probes: Int, has_hints: Bool = false, adds_tops: Bool = false) {
+  var survey = Survey<Place>.new([0]), rng = random.new(seed), dice = random.new(Int(seed) + 1)
+  var model = Model { waiting: [Waiting { branch: root, place: [0] }] }, tree = Int(seed)
   while model.waiting[0].probes.size < first_probes {
     survey.probe(1, at => model.list(at, tree, edit rng), () => u64(seed)) catch Unreadable(_) {}
   }
 
-  for _ in 0..40 {
+  for step in 1..=40 {
     if model.waiting.is_empty() { break }
+    if adds_tops and rng.below(8) == 0 {
+      model.add_top(edit survey, step)
+      model.check(edit survey, rng.next())
+    }
+
     if has_hints and rng.below(3) == 0 { model.annotate(edit survey, edit rng) }
     position = rng.below(model.waiting.size)
     Waiting { branch, place, .. } = copy model.waiting[position]

@@ -148,3 +148,54 @@ test "a top is accepted when nothing waits, if no report has shown completion" {
   _ = survey.visit(top, binary)
   expect survey.report().exact_total() == 8
 }
+
+type Call = visit(weight: u8, width: Width) | skip | hint(size: u16) | watch
+type Width = Int where 0 <= it <= 3
+
+// Makes a call, and returns the branches that wait in place of the one that it's about.
+fn Call.make(self, edit survey: Survey<Int>, branch: Branch) -> List<Branch> {
+  match self {
+    :visit(weight, width) => return survey.visit(branch, node => {
+      Listing { children: List.filled_by(width, at => node * 4 % 1_000_003 + at), weight }
+    })
+    :skip => {
+      survey.skip(branch)
+      return []
+    }
+    :hint(size) => survey.hint(branch, size % 1000) catch :already_hinted {}
+    :watch => survey.watch(branch)
+  }
+
+  [branch]
+}
+
+// A waiting branch in the survey of all the tops, and its twin in the survey of just its own.
+data Twins { top: Size, together: Branch, apart: Branch }
+
+test "each top has the leftovers and watched weights that it would have in a survey of its own" (
+  steps: [(u8, Call); 60],
+) {
+  var survey = Survey<Int>.new(0), singles = [Survey<Int>.new(0)].list()
+  var waiting = [Twins { top: 0, together: root, apart: root }].list()
+  for (pick, call) in steps {
+    if pick % 16 == 1 or waiting.size == 1 {
+      top = singles.size
+      singles.push(Survey<Int>.new(top))
+      waiting.push(Twins { top, together: survey.add_top(top), apart: root })
+    }
+
+    twins = waiting.remove(Int(pick) % waiting.size)
+    edit single = singles[twins.top]
+    apart = call.make(edit single, twins.apart)
+    for at, together in call.make(edit survey, twins.together) {
+      waiting.push(Twins { top: twins.top, together, apart: apart[at] })
+    }
+
+    expect survey.collect().map(it => (it.node, it.weight))
+      == single.collect().map(it => (it.node, it.weight))
+
+    var hinted = 0.0
+    for edit other in singles { hinted += other.report().hinted }
+    expect survey.report().hinted == hinted and survey.seen == singles.sum(it => it.seen)
+  }
+}

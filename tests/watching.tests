@@ -61,13 +61,19 @@ test "a watched node is handed over even if it can't be copied" {
   expect survey.collect()[0].node.name == "top"
 }
 
-// The position of each child on the way down from the top.
+// The number of a top, and then the position of each child on the way down from it.
 type Place = List<Int>
 
 fn is_inside(place: Place, top: Place) -> Bool { place.first_items(top.size) == top }
 
 // A pick chooses among the waiting branches.
-type Call = watch(pick: u8) | visit(pick: u8, weight: u32, width: Width) | skip(pick: u8) | collect
+type Call =
+  | watch(pick: u8)
+  | visit(pick: u8, weight: u32, width: Width)
+  | skip(pick: u8)
+  | collect
+  | add_top
+
 type Width = Int where 0 <= it <= 3
 
 // A plain record of a walk, which works out from the places alone what's due to be collected.
@@ -77,6 +83,7 @@ type Walk {
   visited: List<(Place, Int)> = [],
   watched: List<(Branch, Place)> = [],
   due: List<Finished<Place>> = [],
+  last_top: Int = 0,
 }
 
 fn Walk.make(edit self, call: Call) {
@@ -97,6 +104,10 @@ fn Walk.make(edit self, call: Call) {
     }
     :skip(pick) => @survey.skip(@waiting.remove(Int(pick) % @waiting.size).0)
     :collect => expect @survey.collect() == replace(edit @due, [])
+    :add_top => {
+      @last_top += 1
+      @waiting.push((@survey.add_top([@last_top]), [@last_top]))
+    }
   }
 
   for (branch, top) in @watched.sorted_by(((_, place)) => -place.size) {
@@ -110,7 +121,7 @@ fn Walk.make(edit self, call: Call) {
 test "each watched branch is handed over once, when it's finished, with the weight visited in it" (
   calls: [Call; 60],
 ) {
-  var walk = Walk { survey: Survey<Place>.new([]), waiting: [(root, [])] }
+  var walk = Walk { survey: Survey<Place>.new([0]), waiting: [(root, [0])] }
   if each(true, false) { walk.make(:watch(0)) }
   walk.make(:visit(0, 1, 3))
   for call in calls {
