@@ -13,6 +13,7 @@ pub type Call =
   | hint(Branch, Weight)
   | watch(Branch)
   | collect
+  | add_top(Int)
 
 data Unreadable {}
 
@@ -51,6 +52,7 @@ fn make(
     :hint(branch, size) => survey.hint(branch, size) catch _ {}
     :watch(branch) => survey.watch(branch) catch _ {}
     :collect => _ = survey.collect()
+    :add_top(top) => _ = survey.add_top(top) catch _ { return 0 }
   }
 
   0

@@ -95,6 +95,26 @@ pub fn Survey.new(take top: Node) -> Survey<Node> {
 // Adds another tree to the walk, and returns a waiting branch for it, which lies inside no other.
 // It's refused once a report has shown completion, since progress can't be taken back.
 pub fn Survey.add_top(edit self, take top: Node) -> Branch fails Refusal {
+  claim fails == (old self).has_shown_completion()
+  claim if fails { fails Refusal.already_complete and identical(self, old self) }
+  claim if not (old self).is_done() { succeeds }
+  claim if succeeds {
+    not (old self).is_waiting(result)
+      and not (old self).has_passed(result)
+      and result.depth == root.depth
+      and identical(@node(result), some(old top))
+  }
+
+  claim if succeeds {
+    every other: Branch {
+      other == result or identical(@node(other), (old self).node(other))
+    }
+  }
+
+  // Nothing is counted, and no hint, leftover, watch or cut-short probe changes.
+  claim @seen == old @seen and identical(@frontier.hints, old @frontier.hints)
+  claim identical(@watches, old @watches) and identical(@descents, old @descents)
+
   if @meter.shown.is_complete() { fail :already_complete }
   branch = branches.new_top(@next_number)
   @next_number += 1
@@ -257,6 +277,8 @@ pub spec fn Survey.keeps_others(self, branch: Branch, before: Survey<Node>) -> B
     }
   }
 }
+
+pub spec fn Survey.has_shown_completion(self) -> Bool { @last_shown() == 10_000 }
 
 // The progress in the latest report, in hundredths of a percent.
 pub spec fn Survey.last_shown(self) -> Int { @meter.shown.hundredths }

@@ -2,8 +2,8 @@
 // each node is its own place in the tree. This file is only here for its proofs.
 import ../treesize { Branch, Budget, Listing, Survey, Weight }
 
-// The position of each child on the way down from the top. One place lies inside the branch at
-// another if it begins with that one.
+// The number of a top, and then the position of each child on the way down from it. One place lies
+// inside the branch at another if it begins with that one.
 pub type Place = List<Size>
 
 // What a listing finds. It may differ each time, as in a tree that changes, or be unreadable.
@@ -11,8 +11,8 @@ pub data Contents { child_count: Size, weight: Weight }
 
 pub data Unreadable {}
 
-// Any walk of any tree, with the caller's own record of the places that it has visited or skipped.
-pub type Walk { survey: Survey<Place>, passed: List<Place> = [] }
+// Any walk of any trees, with the caller's own record of the places that it has visited or skipped.
+pub type Walk { survey: Survey<Place>, passed: List<Place> = [], last_top: Size = 0 }
   claim are_probes_inside(@survey)
   // Waiting branches don't overlap, and nothing inside one has been passed.
   claim every branch: Branch {
@@ -23,13 +23,24 @@ pub type Walk { survey: Survey<Place>, passed: List<Place> = [] }
     }
   }
   claim every place in @passed { not is_to_come(place, @survey) }
+  // Every place so far is under one of the tops so far, so the next top is apart from them all.
+  claim every place in @passed { is_under_tops(place, @last_top) }
+  claim every branch: Branch {
+    if @survey.node(branch) is some(place) { is_under_tops(place, @last_top) }
+  }
   claim every pub method {
     every place in old @passed {
       if (old self).is_finished(place) { @is_finished(place) }
     }
   }
 
-pub fn Walk.new() -> Walk { Walk { survey: Survey<Place>.new([]) } }
+pub fn Walk.new() -> Walk { Walk { survey: Survey<Place>.new([0]) } }
+
+pub fn Walk.add_top(edit self) {
+  next: Size = @last_top + 1
+  _ = @survey.add_top([next]) catch _ { return }
+  @last_top = next
+}
 
 pub fn Walk.visit(edit self, branch: Branch, contents: Contents?) {
   place = copy (@survey.node(branch) else return)
@@ -130,6 +141,10 @@ spec fn Walk.is_open(self, place: Place) -> Bool {
 // Whether a place lies inside a branch that's waiting.
 spec fn is_inside(place: Place, survey: Survey<Place>, branch: Branch) -> Bool {
   survey.node(branch) is some(top) and top.is_prefix_of(place)
+}
+
+spec fn is_under_tops(place: Place, last_top: Size) -> Bool {
+  place.size > 0 and place[0] <= last_top
 }
 
 spec fn is_to_come(place: Place, survey: Survey<Place>) -> Bool {
