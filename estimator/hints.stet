@@ -2,9 +2,9 @@
 // no branch to stand for, since it can never count again. So a hint needs no link to an outer one,
 // and nesting costs no time.
 
-part right_hints
+part hints_apart, right_hints
 
-import ./branch { Branch }
+import ./branch { Branch, Tops, share_a_top }
 
 // A leftover's set is shrunk when it falls to one part in this many of its peak.
 const max_slack = 8

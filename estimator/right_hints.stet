@@ -17,6 +17,19 @@ pub fn hint_the_top(truth: Truth, top: Branch, size: Int) -> Hints {
   hints
 }
 
+// A top that has just been added is in no leftover, so its whole size joins the sum.
+pub fn hint_another_top(edit hints: Hints, truth: Truth, top: Branch, size: Int) {
+  proved require hints.is_right(truth) and not hints.knows(top)
+  proved require size == size_in(truth, top)
+
+  claim hints.is_right(truth) and hints.total == old hints.total + size
+  claim every other: Branch {
+    hints.covers(other) == (other == top or (old hints).covers(other))
+  }
+
+  _ = hints.add(top, size)
+}
+
 pub fn hint_rightly(edit hints: Hints, truth: Truth, branch: Branch, size: Int) {
   proved require hints.is_right(truth) and hints.covers(branch) and not hints.has(branch)
   proved require size == size_in(truth, branch)

@@ -1,7 +1,9 @@
 // Adds up the weight that's visited in each watched branch. A visit touches only the nearest watch,
 // whose weight passes to the next one out when it finishes, so nesting costs no time.
 
-import ./branch { Branch }
+part watches_apart
+
+import ./branch { Branch, Tops, share_a_top }
 
 pub data Finished<Node: Owned> { branch: Branch, node: Node, weight: Int }
 
@@ -45,13 +47,37 @@ pub fn Watches.pass(edit self, branch: Branch, take node: Node, weight: Int, chi
     if @has_top(other) { other == branch or (old self).has_top(other) }
   }
 
+  claim every tops: Tops {
+    if (old self).keeps_apart(tops) and children.all(child => share_a_top(tops, child, branch)) {
+      @keeps_apart(tops) and @spares_other_tops(old self, tops, branch)
+    }
+  }
+
   top = @nearest.swap_remove(branch) else return
   for child in children { @nearest[child] = top }
+  prove every other: Branch {
+    if @nearest.get(other) is some(link) {
+      (old @nearest).get(other) == link or (link == top and children.has(other))
+    }
+  }
 
   edit watch = @open[top]
   if top == branch { watch.node = node }
   watch.weight += weight
   watch.pending += children.size - 1
+  prove every other: Branch {
+    @open.get(other)?.outer == (old @open).get(other)?.outer
+      and (other == top or identical(@open.get(other), (old @open).get(other)))
+  }
+
+  prove every tops: Tops {
+    if (old self).keeps_apart(tops) and children.all(child => share_a_top(tops, child, branch)) {
+      share_a_top(tops, top, branch)
+        and @keeps_apart(tops)
+        and @spares_other_tops(old self, tops, branch)
+    }
+  }
+
   if watch.pending == 0 { @finish(top) }
 }
 
@@ -61,9 +87,23 @@ pub fn Watches.collect(edit self) -> List<Finished<Node>> { replace(edit @finish
 fn Watches.finish(edit self, innermost: Branch) {
   claim every other: Branch { @has(other) == (old self).has(other) }
   claim every other: Branch { @has_top(other) == (old self).has_top(other) }
+  claim every tops: Tops {
+    if (old self).keeps_apart(tops) {
+      @keeps_apart(tops) and @spares_other_tops(old self, tops, innermost)
+    }
+  }
 
   var branch = innermost
   loop {
+    // The chain of outer watches never leaves the top that it began under.
+    invariant every tops: Tops {
+      if (old self).keeps_apart(tops) {
+        share_a_top(tops, branch, innermost)
+          and @keeps_apart(tops)
+          and @spares_other_tops(old self, tops, innermost)
+      }
+    }
+
     Watch { outer, node, weight, .. } = @open.swap_remove(branch) else panic("the watch is open")
     @finished.push(Finished { branch, node: node else panic("its top was passed"), weight })
 

@@ -1,0 +1,54 @@
+// Proves that a visit or a skip under one top neither changes nor finishes a watch under another.
+// This file is only here for its proofs.
+
+part of watches
+
+pub fn start_watches_apart(tops: Tops) -> Watches<Int> {
+  claim result.keeps_apart(tops)
+
+  Watches<Int>.new()
+}
+
+pub fn watch_apart(edit watches: Watches<Int>, tops: Tops, branch: Branch) {
+  proved require watches.keeps_apart(tops) and not watches.has_top(branch)
+
+  claim watches.keeps_apart(tops) and watches.spares_other_tops(old watches, tops, branch)
+
+  watches.add(branch)
+}
+
+pub fn pass_watches_apart(
+  edit watches: Watches<Int>,
+  tops: Tops,
+  branch: Branch,
+  node: Int,
+  weight: Int,
+  children: [Branch],
+) {
+  proved require watches.keeps_apart(tops)
+  proved require children.all(child => share_a_top(tops, child, branch))
+
+  claim watches.keeps_apart(tops) and watches.spares_other_tops(old watches, tops, branch)
+
+  watches.pass(branch, node, weight, children)
+}
+
+// Whether each branch and each watch adds its weight only to a watch under its own top.
+pub spec fn Watches.keeps_apart(self, tops: Tops) -> Bool {
+  every branch: Branch {
+    (if @nearest.get(branch) is some(above) { share_a_top(tops, branch, above) })
+      and (if @open.get(branch)?.outer is some(outer) { share_a_top(tops, branch, outer) })
+  }
+}
+
+// Whether the unfinished watches are as they were, except under a branch's own top.
+pub spec fn Watches.spares_other_tops(
+  self,
+  before: Watches<Node>,
+  tops: Tops,
+  branch: Branch,
+) -> Bool {
+  every other: Branch {
+    share_a_top(tops, other, branch) or identical(@open.get(other), before.open.get(other))
+  }
+}
