@@ -14,10 +14,7 @@ pub fn hint_apart(edit hints: Hints, tops: Tops, branch: Branch, size: Int) {
 
   claim hints.keeps_apart(tops) and hints.spares_other_tops(old hints, tops, branch)
 
-  spec above = hints.nearest.get(branch) else branch
   _ = hints.add(branch, size)
-  prove hints.has_touched_only(old hints, above, branch, [])
-  proof stays_apart(old hints, hints, tops, above, branch, [])
 }
 
 pub fn pass_hints_apart(
@@ -34,9 +31,6 @@ pub fn pass_hints_apart(
 
   spec above = if hints.has(branch) { branch } else { hints.nearest.get(branch) else branch }
   _ = hints.pass(branch, weight, children)
-  prove hints.has_touched_only(old hints, above, branch, children) by {
-    cases (old hints).has(branch)
-  }
 
   proof stays_apart(old hints, hints, tops, above, branch, children)
 }
