@@ -34,6 +34,34 @@ demo/main.stet scans a real folder, and skips what it can't read:
 
     stet build demo/main.stet -o tmp/demo && tmp/demo FOLDER
 
+## Adding another top
+To take on another folder while a scan is under way, add it to the same survey as a *top*. You get a waiting branch for it, and reports then cover all the tops together.
+
+```stet
+fn main() {
+  var survey = Survey<Int>.new(22), rng = random.new(1), stack = [root].list()
+  while stack.pop() is some(branch) {
+    stack.append(survey.visit(branch, moves))
+
+    // Partway through, we're asked for a staircase of 20 steps as well.
+    if survey.seen == 250_000 { stack.push(survey.add_top(20)) }
+
+    if survey.seen % 100_000 == 0 or survey.is_done() {
+      survey.probe(5000, moves, () => rng.next())
+      report = survey.report()
+      Console.print("{report.progress} of {report.total.to_fixed(0)} nodes")
+    }
+  }
+}
+```
+
+- You can visit, skip, probe, hint and watch it like any other branch. Adding it lists nothing and counts nothing as seen, and the other branches keep their probes, hints and watches.
+- It's at `root`'s depth, and is estimated as any branch there would be. So until you probe or hint it, it's taken to be like the other tops.
+- It lies inside no other branch. No other top's hint or leftover stands for it, and a watch on another top doesn't wait for it.
+- Equal nodes make separate branches, so a folder that you add twice counts twice.
+- The bar never moves backward, so it waits while the walk catches up with the larger total.
+- **Once a report has shown completion, it's too late.** `add_top` then fails with `:already_complete`, and the folder needs a new survey. It never fails while `is_done()` is false.
+
 ## Using the sizes from last time
 If you walk much the same tree again, *watch* branches in one walk to learn their sizes, and give those to the next as *hints*. Here the first walk has to guess, and the second knows its total from the start.
 
@@ -76,12 +104,13 @@ fn main() {
 - A branch is *covered* if it has a hint, or a leftover stands for it. It's then never the neediest, is probed only by `probe_branch`, and isn't among the probed branches from which others are guessed. It keeps its probes, and passes them to its children.
 
 ## The calls
-You describe your tree with a function, `list`, that turns a node into a `Listing { children, weight }`. Leave the weight out to count nodes, or give one to measure something else, such as bytes. Probes call `list` too, so give them a version that does no real work. It has to list the children in the same order, or what probes found is credited to the wrong ones. A branch is *waiting* from when the walk finds it until the walk visits or skips it, and at first only `root` is.
+You describe your tree with a function, `list`, that turns a node into a `Listing { children, weight }`. Leave the weight out to count nodes, or give one to measure something else, such as bytes. Probes call `list` too, so give them a version that does no real work. It has to list the children in the same order, or what probes found is credited to the wrong ones. A branch is *waiting* from when the walk finds it, or you add it as a top, until the walk visits or skips it, and at first only `root` is.
 
 | Call | What it does |
 |-|-|
 | `visit(branch, list)` | Counts a waiting branch's top node, and returns a branch for each child. |
 | `skip(branch)` | Leaves a waiting branch out, as when a search prunes it. |
+| `add_top(node)` | Adds another tree to the walk, and returns a waiting branch for it. |
 | `probe(budget, list, random)` | Probes the neediest branches, listing at most `budget` nodes, and returns how many it listed. A probe that's cut short goes on in the next call. |
 | `report()` | Returns what's `seen`, the estimated `remaining` and `total`, how much of what remains is `hinted`, the `spread` of the rest (a standard error), and the `progress`. Once the walk ends, its `exact_total()` is the total as an Int. |
 | `neediest(random_number)` | Returns the uncovered waiting branch that most needs another probe: a large one, with few probes or probes that disagree. |
@@ -95,7 +124,7 @@ You describe your tree with a function, `list`, that turns a node into a `Listin
 
 Progress prints as `42.17%`. It has `is_complete()`, and `out_of(40)` says how many of a bar's 40 cells to fill. A bar needs at least one cell, or that call panics. If the estimate rises, progress waits for the walk. If it drops, progress catches up over the rest of the walk.
 
-Visiting, skipping, probing, hinting or watching a branch that isn't waiting fails with `:not_waiting`. A second hint for a waiting branch fails with `:already_hinted`. A visit fails with `:too_heavy` if `seen` would overflow an Int. A failure of `list` passes through to you. It ends a call that probes, and that branch is then probed less often. Use a branch only with the survey that it came from, since another may take it for one of its own.
+Visiting, skipping, probing, hinting or watching a branch that isn't waiting fails with `:not_waiting`. A second hint for a waiting branch fails with `:already_hinted`. Adding a top after a report has shown completion fails with `:already_complete`. A visit fails with `:too_heavy` if `seen` would overflow an Int. A failure of `list` passes through to you. It ends a call that probes, and that branch is then probed less often. Use a branch only with the survey that it came from, since another may take it for one of its own.
 
 A random number's lowest bits choose the child, so they have to be random too. A float scaled up to a u64 won't do, and nor will a plain linear congruential generator.
 
@@ -107,31 +136,34 @@ A random number's lowest bits choose the child, so they have to be random too. A
 - A branch with no probe is guessed from the uncovered probed ones at its depth. Those may not be typical if you choose them yourself, or if the walk isn't depth first and some nodes have far more children than others. The estimate can then be off by many times its spread.
 - An estimate that nothing at all is left has an infinite spread, even if it rests on hints of 0, unless probes have seen that it's so.
 - Estimates are floats, so they reach 1e308, and beyond that are infinity. `seen` and `exact_total()` are exact Ints. `total` is a float, so if a walk ends on a count above 2^53 that no float holds, `total` is the next float up.
-- A visit takes 0.1 to 1 microsecond, apart from your `list`. A report, or choosing where to probe, takes time in proportion to the number of depths from the shallowest waiting branch to the deepest. Depths above or below those cost no time, unless a probe goes into them. Memory grows with the greatest depth reached and the most branches that wait at once, each of which keeps at most 256 probes and one more for each of its children.
+- A visit takes 0.1 to 1 microsecond, apart from your `list`. A report, or choosing where to probe, takes time in proportion to the number of depths from the shallowest waiting branch to the deepest. Depths above or below those cost no time, unless a probe goes into them. An added top waits at depth 0, so until it's finished, those calls may cross every depth down to the other tops' branches. Memory grows with the greatest depth reached and the most branches that wait at once, each of which keeps at most 256 probes and one more for each of its children.
 - On average, no call slows with the number of hints and watches, or with how deeply they nest. A walk that hints and watches every branch takes about three or four times as long, apart from your `list`. A hinted or watched branch takes memory until it's finished and, if watched, collected.
 
 ## What's proved
 These hold for any sequence of calls, in which any listing may fail. The proofs are checked for nodes of type Int (proved.stet), except where a line says otherwise. They're about calls that return or fail, and don't rule out a panic. None of them says that an estimate, or the progress before the end, is near the truth.
-- `seen` is the sum of the visited nodes' weights. No branch is counted twice, and probes and hints count nothing, however wrong they are.
+- `seen` is the sum of the visited nodes' weights, under all the tops together. No branch is counted twice, and probes and hints count nothing, however wrong they are.
 - Every child of a visited node waits until it's visited or skipped, and the walk is done just when no branch waits.
 - `exact_total()` is none until the walk is done, and is then `seen`. `total` ends as `seen` too, if that's below 2^53.
 - `total` is the float sum of `seen` and `remaining`, unless `seen` is 2^53 or more and that sum rounds to below it.
 - Progress never moves backward, and is complete just when the walk is done. Only then does `out_of` fill a bar.
 - The same holds for the text: it reads as exactly that progress, and is `100.00%` just when the walk is done.
-- Each node that a probe lists lies inside a waiting branch, which for `probe_branch` is the one that you chose. It's never a node that you've visited, or one inside a branch that you've finished or skipped, even if listings fail or the tree changes. This is proved of trees in which a node is known by its path from the top (laws/finished.stet).
+- Each node that a probe lists lies inside a waiting branch, which for `probe_branch` is the one that you chose. It's never a node that you've visited, or one inside a branch that you've finished or skipped, even if listings fail or the tree changes. This is proved of trees in which a node is known by its top and its path from there (laws/finished.stet).
 - A visited or skipped branch never waits again. Visiting or skipping it leaves the other branches' nodes, and their cut-short probes, as they were.
 - A call that probes never calls `list` more often than its budget, and returns the true number of calls.
 - A branch keeps at most 256 probes and one more for each child that its latest probe saw. While its number of children stays the same, the probes that it keeps include one through each child that a finished probe went through. This is proved of the store that holds them (estimator/kept_trails.stet). Putting them there, and handing them to the children, are only tested.
 - A hint is accepted just when its branch is waiting and has none, and a watch just when its branch is waiting. A refused hint or watch, or a failed visit, changes nothing. Watching and collecting change nothing that an estimate uses.
 - No watched branch is handed over twice, or before its top node is visited or skipped. That it's handed over just when all of it is finished, and with the right weight, is only tested.
-- If the top has a hint, every hint is right, nothing is skipped and no node weighs 0, then every waiting branch stays covered, and the hints and leftovers add up to exactly the weight that hasn't been visited. This is proved one call at a time, of the store that holds them (estimator/right_hints.stet). That the survey feeds it rightly, and so reports the true total, is only tested.
+- A top is refused just when a report has shown completion, and that changes nothing. Otherwise it waits as a new branch at `root`'s depth, with your node. Adding it counts nothing, and changes no other branch's node, and no hint, leftover, watch or cut-short probe. That the other branches keep their finished probes is only tested.
+- A hint, a visit or a skip under one top changes no leftover or unfinished watch under another. This is proved one call at a time, of the stores that hold them (estimator/hints_apart.stet and estimator/watches_apart.stet). That the survey feeds them rightly, with an added top starting outside every leftover and watch, is only tested.
+- If each top is hinted as soon as it's there, every hint is right, nothing is skipped and no node weighs 0, then every waiting branch stays covered, and the hints and leftovers add up to exactly the weight that hasn't been visited. This is proved one call at a time, of the store that holds them (estimator/right_hints.stet). That the survey feeds it rightly, and so reports the true total, is only tested.
 
 ## What's checked on every call
 - No estimate is negative or NaN. From that, it's proved that the total is never below `seen`, at any size and with no rounding in the comparison.
 - The neediest branch is a waiting one.
 
 ## What's only tested
-- The estimates, the spread and the choice of the neediest branch, against hand-worked cases, searches of known size, and a plain estimator on generated walks (tests/plain_estimator.tests). That includes what wrong hints and used-up leftovers count for, and that a covered branch is never the neediest and gets none of `probe`'s budget.
+- The estimates, the spread and the choice of the neediest branch, against hand-worked cases, searches of known size, and a plain estimator on generated walks (tests/plain_estimator.tests). That includes what wrong hints and used-up leftovers count for, and that a covered branch is never the neediest and gets none of `probe`'s budget. Some of those walks add tops as they go.
+- That each top has the leftovers and watched weights that it would have in a survey of its own, on generated walks (tests/tops.tests).
 - When watched branches are handed over, in what order and with what weight, against a plain record of generated walks (tests/watching.tests).
 - That rounding a total up takes just one step, to the next float.
 - That probes spend their whole budget unless a listing fails or there's nothing left to learn, and that a branch whose listings fail doesn't keep the others from their turn.
@@ -143,3 +175,4 @@ These hold for any sequence of calls, in which any listing may fail. The proofs 
 - That depths above or below all the waiting branches cost no time (test/finished_depths.stet), and that passing over them changes no estimate.
 - Trees that are a million nodes wide or 100,000 deep (test/large.stet).
 - That hinting and watching all of 1,100,000 branches, nested 100,000 deep, makes a walk at most ten times as slow, and that other calls don't slow beside many hints and watches (test/hints_and_watches.stet).
+- That a million leaves take at most three times as long as tops as they do as children, and that adding and finishing tops doesn't slow with the depth of the other branches (test/tops.stet).
