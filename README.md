@@ -140,24 +140,41 @@ A random number's lowest bits choose the child, so they have to be random too. A
 - On average, no call slows with the number of hints and watches, or with how deeply they nest. A walk that hints and watches every branch takes about three or four times as long, apart from your `list`. A hinted or watched branch takes memory until it's finished and, if watched, collected.
 
 ## What's proved
-These hold for any sequence of calls, in which any listing may fail. The proofs are checked for nodes of type Int (proved.stet), except where a line says otherwise. They're about calls that return or fail, and don't rule out a panic. None of them says that an estimate, or the progress before the end, is near the truth.
+These hold for any sequence of calls, even if listings fail. They don't rule out a panic, and none says that an estimate, or the progress before the end, is near the truth. The proofs are checked for nodes of type Int (proved.stet), except where a line says otherwise.
+
+**Counting**
 - `seen` is the sum of the visited nodes' weights, under all the tops together. No branch is counted twice, and probes and hints count nothing, however wrong they are.
-- Every child of a visited node waits until it's visited or skipped, and the walk is done just when no branch waits.
-- `exact_total()` is none until the walk is done, and is then `seen`. `total` ends as `seen` too, if that's below 2^53.
-- `total` is the float sum of `seen` and `remaining`, unless `seen` is 2^53 or more and that sum rounds to below it.
+- Every child of a visited node waits until it's visited or skipped, and then never waits again. The walk is done just when no branch waits.
+- Visiting or skipping a branch leaves the other branches' nodes, and their cut-short probes, as they were. A visit that fails changes nothing.
+- `exact_total()` is none until the walk is done, and is then `seen`.
+- While `seen` is below 2^53, `total` is `seen` plus `remaining`, added as floats, and ends as exactly `seen`. From there up, it differs from that sum only if the sum would be below `seen`.
+
+**Progress**
 - Progress never moves backward, and is complete just when the walk is done. Only then does `out_of` fill a bar.
-- The same holds for the text: it reads as exactly that progress, and is `100.00%` just when the walk is done.
-- Each node that a probe lists lies inside a waiting branch, which for `probe_branch` is the one that you chose. It's never a node that you've visited, or one inside a branch that you've finished or skipped, even if listings fail or the tree changes. This is proved of trees in which a node is known by its top and its path from there (laws/finished.stet).
-- A visited or skipped branch never waits again. Visiting or skipping it leaves the other branches' nodes, and their cut-short probes, as they were.
+- Its text shows exactly that progress, and is `100.00%` just when the walk is done.
+
+**Probes**
+- A probe lists only nodes inside a waiting branch, which for `probe_branch` is the one that you chose. It never lists a node that you've visited, or enters a branch that you've finished or skipped, even if the tree changes. This is proved for nodes that are paths from a top (laws/finished.stet).
 - A call that probes never calls `list` more often than its budget, and returns the true number of calls.
-- A branch keeps at most 256 probes and one more for each child that its latest probe saw. While its number of children stays the same, the probes that it keeps include one through each child that a finished probe went through. This is proved of the store that holds them (estimator/kept_trails.stet). Putting them there, and handing them to the children, are only tested.
-- A hint is accepted just when its branch is waiting and has none, and a watch just when its branch is waiting. A refused hint or watch, or a failed visit, changes nothing. Watching and collecting change nothing that an estimate uses.
-- No watched branch is handed over twice, or before its top node is visited or skipped. That it's handed over just when all of it is finished, and with the right weight, is only tested.
-- A top is refused just when a report has shown completion, and that changes nothing. Otherwise it waits as a new branch at `root`'s depth, with your node. Adding it counts nothing, and changes no other branch's node, and no hint, leftover, watch or cut-short probe. That the other branches keep their finished probes is only tested.
-- A hint, a visit or a skip under one top changes no leftover or unfinished watch under another. This is proved one call at a time, of the stores that hold them (estimator/hints_apart.stet and estimator/watches_apart.stet). That the survey feeds them rightly, with an added top starting outside every leftover and watch, is only tested.
-- If each top is hinted as soon as it's there, every hint is right, nothing is skipped and no node weighs 0, then every waiting branch stays covered, and the hints and leftovers add up to exactly the weight that hasn't been visited. This is proved one call at a time, of the store that holds them (estimator/right_hints.stet). That the survey feeds it rightly, and so reports the true total, is only tested.
+
+**Hints and watches**
+- A hint is accepted just when its branch is waiting and has no hint, and a watch just when its branch is waiting. A refusal changes nothing.
+- Watching and collecting change nothing that an estimate uses.
+- No watched branch is handed over twice, or before you've visited or skipped its top node. That it's handed over just when all of it is finished, and with the right weight, is only tested.
+
+**Added tops**
+- A top is accepted while any branch waits, and refused once a report has shown completion. A refusal changes nothing. That it's still accepted in between, when the walk is done but no report has said so, is only tested.
+- An accepted top waits as a new branch at `root`'s depth, with your node. Adding it counts nothing, and changes no other branch's node, and no hint, leftover, watch or cut-short probe. That the other branches keep their finished probes is only tested.
+
+**Proved in part**
+
+These rules are proved only of the inner parts that hold the probes, hints and watches, one call at a time. That the survey uses those parts rightly, so that the rules hold for your calls and reports, is only tested.
+- A branch keeps at most 256 probes, and one more for each child that its latest probe saw. While its number of children stays the same, it keeps a probe through each child that a finished probe went through (estimator/kept_trails.stet).
+- A hint, a visit or a skip under one top changes no leftover or unfinished watch under another (estimator/hints_apart.stet and estimator/watches_apart.stet).
+- Right hints stay right: every waiting branch stays covered, and the hints and leftovers add up to exactly the weight that you haven't visited. For that, you have to hint each top as soon as you have it, give no wrong hint, skip nothing and have no node that weighs 0 (estimator/right_hints.stet).
 
 ## What's checked on every call
+If one of these checks failed, the call would panic.
 - No estimate is negative or NaN. From that, it's proved that the total is never below `seen`, at any size and with no rounding in the comparison.
 - The neediest branch is a waiting one.
 
