@@ -77,3 +77,47 @@ test "halfway through a walk of the projects, the total is fair and the bar is n
   expect mean_total(reports).is_near(103_001.0, 0.02 * 103_001.0)
   expect reports.all(it => 4500 <= it.progress.hundredths <= 5500)
 }
+
+type Leaves = Int where 1 <= it <= 4
+type FolderSize = Int where 2 <= it <= 40
+type Depths = Int where 1 <= it <= 50
+type Crowd = Int where 0 <= it <= 300
+type Probes = Int where 300 <= it <= 900
+
+// Projects wait at each of some depths, and one of those has a crowd of them as well.
+data Layout { depths: Depths, at_each: Leaves, crowd: Crowd, crowded_depth: u8 }
+
+fn Layout.survey(self, shape: Node) -> Survey<Node> {
+  var survey = Survey<Node>.new(:leaf), spine = root
+  for depth in 0..@depths {
+    count = @at_each + (if depth == Int(@crowded_depth) % @depths { @crowd } else { 0 })
+    spine = survey.visit(spine, _ => Listing { children: List.filled(count + 1, shape) })[0]
+  }
+
+  survey.skip(spine)
+  survey
+}
+
+fn true_size(node: Node) -> Int { 1 + list(node).children.sum(child => true_size(child)) }
+
+test "branches of any one shape are estimated fairly, at whatever depths they wait" (
+  leaves: Leaves,
+  in_folder: FolderSize,
+  layout: Layout,
+  probes: Probes,
+) {
+  set_time_limit(120s)
+  shape = Node.project(leaves, in_folder)
+  survey = layout.survey(shape)
+  truth = F64(survey.seen + (layout.depths * layout.at_each + layout.crowd) * true_size(shape))
+
+  // No probe of a project lists more than three nodes.
+  reports = reports_after_probing(survey, 3 * probes, 50)
+  error = (reports.sum(it => (it.total - truth).powi(2)) / 50.0).sqrt()
+  spread = (reports.sum(it => it.spread.powi(2)) / 50.0).sqrt()
+
+  // Chance moves the mean of 50 totals by a seventh of one's error, and that error by a tenth.
+  // Each may be five times that far out.
+  expect mean_total(reports).is_near(truth, 5.0 * spread / 7.0)
+  expect 0.5 < error / spread < 1.5
+}
