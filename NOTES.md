@@ -1,7 +1,8 @@
 # Notes
 
 ## Open questions about the spec
-1. What should happen if a top is added after the walk has ended? Once a report has shown completion, the bar would have to move backward or stay complete too early, against rules 3 and 4. So the top is then refused with `:already_complete`, and needs a new survey. If nothing waits but no report has said so yet, the top is accepted and the walk goes on.
+1. Should rule 14 hold when the branches wait at more depths than there are probes? A depth that no probe has reached is guessed from its typical size, which can be far too high, and the owner asked to leave that guess alone. So the rule holds once each depth has had a probe, and `probe` sees to those first.
+2. What should happen if a top is added after the walk has ended? Once a report has shown completion, the bar would have to move backward or stay complete too early, against rules 3 and 4. So the top is then refused with `:already_complete`, and needs a new survey. If nothing waits but no report has said so yet, the top is accepted and the walk goes on.
 
 ## Rules that must always hold
 1. The estimated total is never below what I've already seen.
@@ -17,17 +18,19 @@
 11. Each watched branch is handed over just once, only when it's finished, and with exactly the weight that I visited in it.
 12. However wrong my hints are, none is ever counted as seen.
 13. What I visit or hint under one top never changes a leftover or a watched weight under another.
+14. When many branches of one shape wait, hundreds of probes that the package places give an estimate that averages out to their true size.
 
 ## Other rules that a user would notice
 - Each node has one weight, which is 1 unless the caller gives another. A survey measures nodes or weight, and not both at once.
 - A budget counts the nodes that probes list. It's given to each call, and isn't saved up.
 - `total` is a float, and is rounded up if no float holds the count, as can happen above 2^53. `exact_total()` gives it as an Int.
 - For one branch, the spread is the standard deviation of its probes. For the whole walk, it's the standard error that the probes' disagreement gives the remaining size.
+- `probe` gives the depths turns, whatever sizes it finds. About half of the turns are shared equally among the depths, and half by their numbers of branches. A depth with no probed branch gets as large a share as any could. Each depth's turn goes to its least tried branch, and at random among the untried.
 - Only a waiting branch can need a probe. A partly walked branch is probed through the waiting branches inside it.
 - A branch is only for the survey that it came from. Another survey takes it for its own branch with the same number and depth, if it has one.
 - Probes and the walk must list children in the same order, since probes pass to children by position.
 - A branch with no probe is guessed from all the uncovered probed branches at its depth, and not from its siblings first.
-- An uncovered branch at a depth that nothing has explored is guessed to weigh 1, and is the neediest until a probe has tried it.
+- An uncovered branch at a depth that nothing has explored is guessed to weigh 1, and is the neediest, and the next that `probe` starts on, until a probe has tried it.
 - A skipped branch counts as an empty one when others at its depth are guessed without probes.
 - A guess that rests on one probe, or on none, is taken to be off by its own size.
 - An estimate that nothing at all is left has an infinite spread, unless probes have seen the whole of every waiting branch and found nothing. So hints of 0 have an infinite spread if probes found some weight there.

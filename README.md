@@ -111,9 +111,9 @@ You describe your tree with a function, `list`, that turns a node into a `Listin
 | `visit(branch, list)` | Counts a waiting branch's top node, and returns a branch for each child. |
 | `skip(branch)` | Leaves a waiting branch out, as when a search prunes it. |
 | `add_top(node)` | Adds another tree to the walk, and returns a waiting branch for it. |
-| `probe(budget, list, random)` | Probes the neediest branches, listing at most `budget` nodes, and returns how many it listed. A probe that's cut short goes on in the next call. |
+| `probe(budget, list, random)` | Probes the uncovered branches in turn, listing at most `budget` nodes, and returns how many it listed. A probe that's cut short goes on in the next call. |
 | `report()` | Returns what's `seen`, the estimated `remaining` and `total`, how much of what remains is `hinted`, the `spread` of the rest (a standard error), and the `progress`. Once the walk ends, its `exact_total()` is the total as an Int. |
-| `neediest(random_number)` | Returns the uncovered waiting branch that most needs another probe: a large one, with few probes or probes that disagree. |
+| `neediest(random_number)` | Returns the uncovered waiting branch that most needs another probe: a large one, with few probes or probes that disagree. Always probing it can skew the estimate (see below). |
 | `probe_branch(branch, budget, list, random)` | Probes a waiting branch that you choose. |
 | `probe_results(branch)` | Returns the `count`, `mean` and `spread` (a standard deviation) of one branch's probes. |
 | `hint(branch, size)` | Says what size you expect of a waiting branch, as a whole number from 0 up. |
@@ -130,6 +130,7 @@ A random number's lowest bits choose the child, so they have to be random too. A
 
 ## What to expect
 - Probe before you start and as you go, listing about one node for every 10 or 20 that you visit. With no probes, a depth-first walk is estimated from the part already walked, but a breadth-first one has little to go on until its last level.
+- `probe` gives every branch its turn, whatever sizes it finds, so that the estimate is fair. **If you always probe the `neediest` branch yourself, the estimate can be far too low, with a small spread.** A branch that looked large is then probed until its guess comes down, while one that looked small keeps its low guess. The same goes for any choice that follows `probe_results`.
 - Make the first budget larger than the tree is deep. A probe that's cut short is lost when its branch is visited, so in a deep and narrow tree, small budgets may never reach a leaf.
 - Probes can miss a huge branch that hides among small ones, which is common in real folders. The estimate and its spread are then both too low, until a probe or the walk finds it. The bar runs ahead meanwhile, and may wait near its end for most of the walk.
 - When you visit a branch, its first 256 probes pass to its children, and so does the first probe through any child that those missed. A find that's two or more levels down may still be lost, since the probes that its child inherits may all have gone another way.
@@ -186,7 +187,8 @@ If one of these checks failed, the call would panic.
 - That probes spend their whole budget unless a listing fails or there's nothing left to learn, and that a branch whose listings fail doesn't keep the others from their turn.
 - All of the rules together, on generated walks in which listings fail and the tree changes (tests/model.tests).
 - That progress moves before the end, but never on a mere guess that nothing is left.
-- That progress keeps close to the truth, and that the spread matches the real error. Both are tested only on the queens' search, which is an even tree.
+- That `probe`'s estimates average out to the true size, with a spread that matches their error, where many branches of one shape wait at up to 50 depths (tests/fairness.tests). Also how it shares its probes among the depths (tests/turns.tests).
+- That progress keeps close to the truth, on the queens' search and on a thousand branches of one shape. Nothing tests that, or the spread, on a very uneven tree.
 - Which probes each child inherits from a visit.
 - That a depth gives its memory back as the walk empties it. test/memory.stet holds a walk of 20 million nodes to a peak of under 400 MB, and likewise one of 12 million with a hint and a watch at each depth.
 - That depths above or below all the waiting branches cost no time (test/finished_depths.stet), and that passing over them changes no estimate.

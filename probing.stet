@@ -10,7 +10,8 @@ pub data ProbeResults {
 }
 
 // Returns the uncovered branch that most needs another probe, or none if probes have seen the whole
-// of every one. The random number chooses among branches that no probe has tried.
+// of every one. The random number chooses among branches that no probe has tried. Always probing
+// this branch can make the estimate far too low, so `probe` doesn't.
 pub fn Survey.neediest(self, random: u64) -> Branch? {
   claim if result is some(branch) { @is_waiting(branch) }
 
@@ -19,11 +20,11 @@ pub fn Survey.neediest(self, random: u64) -> Branch? {
   branch
 }
 
-// Probes the neediest branches. It calls `list` at most `budget` times, and returns the number of
-// calls, which is fewer only if there's nothing left to learn. A probe that the budget cuts short
-// goes on in a later call, since dropping it would favor short paths, but not while its branch is
-// covered. If `list` fails, only the probe that was under way is lost, and its branch becomes less
-// needy.
+// Probes the uncovered branches in turn, whatever sizes it finds, which keeps the estimate fair. It
+// calls `list` at most `budget` times, and returns the number of calls, which is fewer only if
+// there's nothing left to learn. A probe that the budget cuts short goes on in a later call, since
+// dropping it would favor short paths, but not while its branch is covered. If `list` fails, only
+// the probe that was under way is lost, and its branch gets fewer turns.
 pub fn Survey.probe<Node: Owned, E>(
   edit self,
   budget: Budget,
@@ -35,7 +36,7 @@ pub fn Survey.probe<Node: Owned, E>(
   claim @has_same_walk(old self)
 
   for spent in 0..budget {
-    branch = @descents.first_ready() else @neediest(random()) else return spent
+    branch = @descents.first_ready() else @take_turn(random()) else return spent
     @descend(branch, list, random)
   }
 
@@ -68,6 +69,14 @@ pub fn Survey.probe_branch<Node: Owned, E>(
 pub fn Survey.probe_results(self, branch: Branch) -> ProbeResults? {
   estimates = (try @frontier.findings(branch)).estimates
   ProbeResults { count: estimates.count, mean: estimates.mean, spread: estimates.deviation() }
+}
+
+fn Survey.take_turn(edit self, random: u64) -> Branch? {
+  claim if result is some(branch) { @is_waiting(branch) }
+
+  branch = try @frontier.take_turn(random)
+  if not @is_waiting(branch) { panic("the frontier has only waiting branches") }
+  branch
 }
 
 // Takes one step of a branch's probe, starting one if none is under way.

@@ -2,6 +2,8 @@
 // depth, so that one can be guessed from others like it. A branch drops out once it's visited, so
 // nothing that has been counted is guessed as well. One that hints cover isn't guessed at all.
 
+part turns
+
 import ./amount { Amount }
 import ./branch { Branch }
 import ./findings { Findings }
@@ -22,6 +24,7 @@ pub type Frontier {
   saved_sizes: List<Amount> = [],  // Up to date from `end` on.
   end: Size = 0,
   uncovered_count: Size = 0,  // How many branches the levels hold.
+  turns: Int = 0,             // How many probes `take_turn` has placed.
   pub readonly hints: Hints = Hints(),
   shelf: Shelf = Shelf(),  // A branch waits here if the hints cover it, and otherwise in its level.
 }
@@ -33,6 +36,7 @@ pub fn Frontier.add(edit self, branch: Branch, is_covered: Bool = false) {
   if is_covered {
     @shelf.add(branch, none)
   } else {
+    @queue_if_empty(branch.depth)
     @levels[branch.depth].add(branch)
     @uncovered_count += 1
   }
@@ -100,6 +104,7 @@ inline fn Frontier.hand_on(edit self, take trails: List<Trail>, children: [Branc
 fn Frontier.unshelve(edit self, branches: [Branch]) {
   @uncovered_count += branches.size
   for branch in branches {
+    @queue_if_empty(branch.depth)
     match @shelf.remove(branch) {
       some(findings) => @levels[branch.depth].add_tried(branch, findings)
       none => @levels[branch.depth].add(branch)

@@ -17,6 +17,7 @@ pub type Level {
   tried: Map<Branch, Findings> = Map(),
   tallies: SummaryList<Tally> = SummaryList.new(),  // One for each entry of tried, in its order.
   peak: Size = 0,  // The most branches that it has held since it was last shrunk.
+  pub waiting_since: Int = 0,  // How many turns there had been when it last had one, or was empty.
 }
 
 pub fn Level.new() -> Level { Level {} }
@@ -109,11 +110,26 @@ pub fn Level.need(self, typical_size: Amount) -> Amount {
   influence * max(@unprobed_need(typical_size), @tallies.total().neediest.score)
 }
 
-// Untried branches are equally needy. One is drawn at random, to keep the sample fair.
+// Untried branches are equally needy.
 pub fn Level.neediest(self, typical_size: Amount, random: u64) -> Branch? {
   tally = @tallies.total()
   if @unprobed_need(typical_size) <= tally.neediest.score { return tally.neediest.branch }
-  if @has_untried() { @untried.key_at(pick(@untried.size, random)) } else { tally.to_retry.branch }
+  @draw_untried(random) else tally.to_retry.branch
+}
+
+// Returns the branch that has had the fewest tries, or none if probes have seen every one whole.
+pub fn Level.least_tried(self, random: u64) -> Branch? {
+  @draw_untried(random) else @tallies.total().least_tried.branch
+}
+
+// That of its most reliable branch, or 0 if probes have seen every one whole.
+pub fn Level.reliability(self) -> Amount {
+  if @has_untried() { 1.0 } else { @tallies.total().reliability }
+}
+
+// It's drawn at random, to keep the sample fair.
+fn Level.draw_untried(self, random: u64) -> Branch? {
+  if @has_untried() { @untried.key_at(pick(@untried.size, random)) } else { none }
 }
 
 fn Level.unprobed_need(self, typical_size: Amount) -> Amount {
@@ -130,7 +146,7 @@ pub fn Level.size(self) -> Size { @untried.size + @tried.size }
 
 fn Level.branch_count(self) -> Amount { F64(@size()) }
 
-fn Level.probed_count(self) -> Size { @tallies.total().sizes.count }
+pub fn Level.probed_count(self) -> Size { @tallies.total().sizes.count }
 
 fn Level.position(self, branch: Branch) -> Size {
   @tried.position(branch) else panic("a waiting branch is either tried or untried")

@@ -18,6 +18,8 @@ pub data Tally {
   unmeasured: Size = 0,  // How many can't.
   neediest: Leader = Leader {},  // Of those with an estimate, by need.
   to_retry: Leader = Leader {},  // Of those whose probes have all failed, by urgency.
+  least_tried: Leader = Leader {},  // Of those that no probe has seen whole, by urgency.
+  reliability: Amount = 0.0,  // The greatest of theirs.
 }
 
 pub fn Tally.new(branch: Branch, findings: Findings) -> Tally {
@@ -27,6 +29,11 @@ pub fn Tally.new(branch: Branch, findings: Findings) -> Tally {
     tally.neediest = Leader { branch, score: findings.need() }
   } else {
     tally.to_retry = Leader { branch, score: findings.urgency() }
+  }
+
+  if not findings.is_exact {
+    tally.least_tried = Leader { branch, score: findings.urgency() }
+    tally.reliability = findings.reliability()
   }
 
   if findings.error() is some(error) { tally.error = error } else { tally.unmeasured = 1 }
@@ -43,6 +50,8 @@ pub Tally is Summary {
       unmeasured: @unmeasured + other.unmeasured,
       neediest: @neediest.or_higher(other.neediest),
       to_retry: @to_retry.or_higher(other.to_retry),
+      least_tried: @least_tried.or_higher(other.least_tried),
+      reliability: max(@reliability, other.reliability),
     }
   }
 }

@@ -49,6 +49,8 @@ type Waiting {
 
 fn Waiting.estimates(self) -> List<F64> { @probes.map(probe => knuth(probe)) }
 
+fn Waiting.tries(self) -> Int { @probes.size + @failures.pow(2) }
+
 fn Waiting.is_exact(self) -> Bool { @probes.last() is some(probe) and has_no_fork(probe) }
 
 fn has_no_fork(probe: [Sighting]) -> Bool { probe.all(sighting => sighting.child_count < 2) }
@@ -168,8 +170,7 @@ fn Model.variance(self, waiting: Waiting) -> F64 {
 }
 
 fn Model.need(self, waiting: Waiting) -> F64 {
-  (depth, count) = (waiting.place.size, waiting.probes.size)
-  tries = count + waiting.failures.pow(2)
+  (depth, count, tries) = (waiting.place.size, waiting.probes.size, waiting.tries())
   if @is_unexplored(waiting) and tries == 0 { return F64.infinity() }
   if waiting.is_exact() { return 0.0 }
   sizes = if count == 0 { @sizes(depth) } else { waiting.estimates() }
@@ -227,7 +228,8 @@ fn Model.list(edit self, place: Place, tree: Int, edit rng: random.Rng) -> Listi
   sighting.listing()
 }
 
-// Lists a node for a probe whose branch the survey chose.
+// Lists a node for a probe whose branch the survey chose. A new probe has to go to one of the least
+// tried at its depth.
 fn Model.list_uncovered(
   edit self,
   place: Place,
@@ -235,6 +237,11 @@ fn Model.list_uncovered(
   edit rng: random.Rng,
 ) -> Listing<Place> {
   expect @uncovered().any(it => place.first_items(it.place.size) == it.place)
+  open = @level(place.size).filter(it => not it.is_exact())
+  if open.first_where(it => it.place == place) is some(chosen) {
+    expect open.all(it => it.tries() >= chosen.tries())
+  }
+
   @list(place, tree, edit rng)
 }
 
