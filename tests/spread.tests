@@ -1,6 +1,6 @@
 import random
 import treesize { Listing, Survey, root }
-import ./trees { binary, full, opened, queens }
+import ./trees { binary, full, opened, outlook, queens }
 
 test "the spread is infinite with nothing to go on, and zero once probes agree" {
   var survey = Survey<Int>.new(3)
@@ -21,6 +21,18 @@ test "a guess that rests on no probe is taken to be off by its own size" {
   var (survey, found) = opened([0, 0, 0, 0])
   _ = survey.visit(found[0], _ => Listing<Int> { children: [], weight: 500 })
   expect survey.report().remaining == 1500.0 and survey.report().spread == 1500.0
+}
+
+test "a top that nothing has looked at isn't certain, however alike the probed ones are" {
+  var survey = Survey<Int>.new(0)
+  _ = survey.add_top(0)
+  survey.probe(2, binary, () => 0)
+  expect outlook(edit survey) == (2.0, 0.0, 0.0)
+
+  huge = survey.add_top(20)
+  expect outlook(edit survey) == (3.0, 0.0, 1.0)
+  survey.hint(huge, 2_097_151)
+  expect outlook(edit survey) == (2_097_153.0, 2_097_151.0, 0.0)
 }
 
 test "the errors at different depths combine as independent ones do" {
