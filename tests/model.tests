@@ -138,6 +138,16 @@ fn Walk.true_remaining(self, tree: Tree) -> Int {
   remaining
 }
 
+// The size that's guessed for a branch with no probe, which is what a hint takes out of the
+// guesses. It's 0 if the branch is covered already.
+fn Walk.guess(self, branch: Branch) -> F64 {
+  var survey = copy @survey
+  before = survey.report()
+  survey.hint(branch, 0) catch :already_hinted {}
+  after = survey.report()
+  (before.remaining - before.hinted) - (after.remaining - after.hinted)
+}
+
 fn Walk.check(edit self, tree: Tree, draw: u64) {
   report = @survey.report()
   expect report.seen == @seen and report.total >= F64(@seen) and report.spread >= 0.0
@@ -150,6 +160,13 @@ fn Walk.check(edit self, tree: Tree, draw: u64) {
   }
 
   expect @waiting.all(((branch, node)) => @survey.node(branch) == node)
+
+  // No guess passes for certain. Finding one by subtraction leaves some rounding error.
+  for (branch, _) in @waiting {
+    if @survey.probe_results(branch) is none {
+      expect report.spread >= @guess(branch) - 1e-12 * report.remaining
+    }
+  }
 
   // A bar that moves on an estimate of nothing is full for good, so a guess mustn't do that.
   if report.remaining == 0.0 and not tree.has_changed and @true_remaining(tree) > 0 {
