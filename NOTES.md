@@ -19,12 +19,13 @@
 12. However wrong my hints are, none is ever counted as seen.
 13. What I visit or hint under one top never changes a leftover or a watched weight under another.
 14. When many branches of one shape wait, hundreds of probes that the package places give an estimate that averages out to their true size.
+15. The spread is never below the size that's guessed for an uncovered branch with no finished probe.
 
 ## Other rules that a user would notice
 - Each node has one weight, which is 1 unless the caller gives another. A survey measures nodes or weight, and not both at once.
 - A budget counts the nodes that probes list. It's given to each call, and isn't saved up.
 - `total` is a float, and is rounded up if no float holds the count, as can happen above 2^53. `exact_total()` gives it as an Int.
-- For one branch, the spread is the standard deviation of its probes. For the whole walk, it's the standard error that the probes' disagreement gives the remaining size.
+- For one branch, the spread is the standard deviation of its probes. For the whole walk, it's the standard error that the probes' disagreement gives the remaining size, or the largest guess that rule 15 names if that's more.
 - `probe` gives the depths turns, whatever sizes it finds. About half of the turns are shared equally among the depths, and half by their numbers of branches. A depth with no probed branch gets as large a share as any could. Each depth's turn goes to its least tried branch, and at random among the untried.
 - Only a waiting branch can need a probe. A partly walked branch is probed through the waiting branches inside it.
 - A branch is only for the survey that it came from. Another survey takes it for its own branch with the same number and depth, if it has one.

@@ -132,9 +132,11 @@ A random number's lowest bits choose the child, so they have to be random too. A
 - Probe before you start and as you go, listing about one node for every 10 or 20 that you visit. With no probes, a depth-first walk is estimated from the part already walked, but a breadth-first one has little to go on until its last level.
 - `probe` gives every branch its turn, whatever sizes it finds, so that the estimate is fair. **If you always probe the `neediest` branch yourself, the estimate can be far too low, with a small spread.** A branch that looked large is then probed until its guess comes down, while one that looked small keeps its low guess. The same goes for any choice that follows `probe_results`.
 - Make the first budget larger than the tree is deep. A probe that's cut short is lost when its branch is visited, so in a deep and narrow tree, small budgets may never reach a leaf.
+- If you give the branches that you choose too small a budget for their longer probes to finish, only the short ones count. The estimate is then too low, and its spread may even be 0.
 - Probes can miss a huge branch that hides among small ones, which is common in real folders. The estimate and its spread are then both too low, until a probe or the walk finds it. The bar runs ahead meanwhile, and may wait near its end for most of the walk.
 - When you visit a branch, its first 256 probes pass to its children, and so does the first probe through any child that those missed. A find that's two or more levels down may still be lost, since the probes that its child inherits may all have gone another way.
 - A branch with no probe is guessed from the uncovered probed ones at its depth. Those may not be typical if you choose them yourself, or if the walk isn't depth first and some nodes have far more children than others. The estimate can then be off by many times its spread.
+- While an uncovered branch has no finished probe, the spread is at least the size that's guessed for it. **A small spread can still hide a huge branch,** since that guess may be far too low.
 - An estimate that nothing at all is left has an infinite spread, even if it rests on hints of 0, unless probes have seen that it's so.
 - Estimates are floats, so they reach 1e308, and beyond that are infinity. `seen` and `exact_total()` are exact Ints. `total` is a float, so if a walk ends on a count above 2^53 that no float holds, `total` is the next float up.
 - A visit takes 0.1 to 1 microsecond, apart from your `list`. A report, or choosing where to probe, takes time in proportion to the number of depths from the shallowest waiting branch to the deepest. Depths above or below those cost no time, unless a probe goes into them. An added top waits at depth 0, so until it's finished, those calls may cross every depth down to the other tops' branches. Memory grows with the greatest depth reached and the most branches that wait at once, each of which keeps at most 256 probes and one more for each of its children.
@@ -185,6 +187,7 @@ If one of these checks failed, the call would panic.
 - When watched branches are handed over, in what order and with what weight, against a plain record of generated walks (tests/watching.tests).
 - That rounding a total up takes just one step, to the next float.
 - That probes spend their whole budget unless a listing fails or there's nothing left to learn, and that a branch whose listings fail doesn't keep the others from their turn.
+- That the spread is at least the size that's guessed for any uncovered branch with no finished probe.
 - All of the rules together, on generated walks in which listings fail and the tree changes (tests/model.tests).
 - That progress moves before the end, but never on a mere guess that nothing is left.
 - That `probe`'s estimates average out to the true size, with a spread that matches their error, where many branches of one shape wait at up to 50 depths (tests/fairness.tests). Also how it shares its probes among the depths (tests/turns.tests).

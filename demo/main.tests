@@ -15,7 +15,7 @@ with Fs, Disk, FileInfo, FileControl = disk_with_photos()
 test "a scan knows its total partway through, and ends on it" {
   expect scan("photos")
   expect Console.out.utf8_lossy().lines()
-    == ["66.33%: 199 entries seen, 101 ± 0 to go", "100.00%: 300 entries seen, 0 ± 0 to go"]
+    == ["66.33%: 199 entries seen, 101 ± 1 to go", "100.00%: 300 entries seen, 0 ± 0 to go"]
 }
 
 test "a folder that can't be read is skipped, and the scan says so" { expect not scan("missing") }

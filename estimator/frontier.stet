@@ -140,12 +140,15 @@ pub fn Frontier.findings(self, branch: Branch) -> read Findings? {
 }
 
 pub fn Frontier.remaining(self) -> Estimate {
-  var estimate = Estimate {}
+  var estimate = Estimate {}, largest_guess: Amount = 0.0
   @each_level((level, typical_size) => {
     estimate.size += level.remaining(typical_size)
     estimate.error = estimate.error.hypot(level.error(typical_size))
+    largest_guess = max(largest_guess, level.guess(typical_size))
   })
 
+  // However well the probed branches agree, one that no probe has seen may be unlike them.
+  estimate.error = max(estimate.error, largest_guess)
   estimate.hinted = F64(@hints.total)
   estimate.size += estimate.hinted
 

@@ -92,6 +92,11 @@ pub fn Level.remaining(self, typical_size: Amount) -> Amount {
   times(@branch_count(), @sizes(typical_size).mean)
 }
 
+// The size that's guessed for each unprobed branch, or 0 if there are none.
+pub fn Level.guess(self, typical_size: Amount) -> Amount {
+  if @probed_count() < @size() { @sizes(typical_size).mean } else { 0.0 }
+}
+
 // The standard error of `remaining`, as for a sample in two stages: only some branches are probed,
 // and only some paths in each. A branch with one probe is taken to be off by as much as the
 // branches differ from each other.

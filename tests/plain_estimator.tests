@@ -190,7 +190,9 @@ fn Model.check(self, edit survey: Survey<Place>, draw: u64) {
   if is_empty_guess or uncovered.any(it => @is_unexplored(it)) {
     expect report.spread == F64.infinity()
   } else {
-    expect report.spread.is_near(uncovered.sum(it => @variance(it)).sqrt(), 1e-6)
+    guesses = uncovered.filter(it => it.probes.is_empty()).map(it => mean(@sizes(it.place.size)))
+    error = uncovered.sum(it => @variance(it)).sqrt()
+    expect report.spread.is_near(max(error, guesses.max() else 0.0), 1e-6)
   }
 
   greatest_need = uncovered.map(it => @need(it)).max() else 0.0
