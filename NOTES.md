@@ -56,3 +56,4 @@
 - Adding a top lists nothing and counts nothing as seen. The branches that were waiting keep their probes, hints and watches.
 - A top lies inside no other branch. No other top's hint or leftover stands for it, and a watch on another top doesn't wait for it.
 - On average, adding, visiting or skipping a top takes no longer for how deep the other tops' walks have gone.
+- The demo's probes read each folder once, and its walk reads it afresh. So a folder that changes in between can mislead an estimate, but not the count.

@@ -34,6 +34,8 @@ demo/main.stet scans a real folder, and skips what it can't read:
 
     stet build demo/main.stet -o tmp/demo && tmp/demo FOLDER
 
+**Probes may list one node many times.** Every probe of a branch starts by listing its top node, and a budget counts each listing as 1, however long it takes. If that's costly, as for a folder of 100,000 files, give probes a `list` that remembers its answers, as the demo does. Let the visit list the node afresh, in case it has changed, and forget the answer then.
+
 ## Adding another top
 To take on another folder while a scan is under way, add it to the same survey as a *top*. You get a waiting branch for it, and reports then cover all the tops together.
 
@@ -192,6 +194,7 @@ If one of these checks failed, the call would panic.
 - That progress moves before the end, but never on a mere guess that nothing is left.
 - That `probe`'s estimates average out to the true size, with a spread that matches their error, where many branches of one shape wait at up to 50 depths (tests/fairness.tests). Also how it shares its probes among the depths (tests/turns.tests).
 - That progress keeps close to the truth, on the queens' search and on a thousand branches of one shape. Nothing tests that, or the spread, on a very uneven tree.
+- That the demo reads no folder more than twice, and that its probes add little to its time on a folder of 100,000 files (test/demo.py).
 - Which probes each child inherits from a visit.
 - That a depth gives its memory back as the walk empties it. test/memory.stet holds a walk of 20 million nodes to a peak of under 400 MB, and likewise one of 12 million with a hint and a watch at each depth.
 - That depths above or below all the waiting branches cost no time (test/finished_depths.stet), and that passing over them changes no estimate.

@@ -20,9 +20,21 @@ fn list_folder(folder: Path) -> Listing<Path> {
   Listing { children, weight: entries.size }
 }
 
+// What probes have found in the folders that the walk has yet to visit. Each probe of a branch
+// lists its top folder, which may be far too large to read every time.
+type Peeks { listings: Map<Text, Listing<Path>> = Map() }
+
 // Probes have to see the tree that the walk will, in which an unreadable folder counts for nothing.
-fn peek(folder: Path) -> Listing<Path> {
-  list_folder(folder) catch _ { Listing { children: [], weight: 0 } }
+fn Peeks.peek(edit self, folder: Path) -> Listing<Path> {
+  @listings.get_or_insert_by(folder.display(), () => {
+    list_folder(folder) catch _ { Listing { children: [], weight: 0 } }
+  })
+}
+
+// The walk reads a folder afresh, since it may have changed. No probe will ask for it again.
+fn Peeks.visit(edit self, folder: Path) -> Listing<Path> {
+  @listings.swap_remove(folder.display())
+  list_folder(folder)
 }
 
 fn show(report: Report) {
@@ -32,12 +44,12 @@ fn show(report: Report) {
 
 // Returns whether every folder could be read.
 fn scan(top: Path) -> Bool {
-  var survey = Survey<Path>.new(top), rng = random.new(1)
-  survey.probe(first_budget, peek, () => rng.next())
+  var survey = Survey<Path>.new(top), rng = random.new(1), peeks = Peeks {}
+  survey.probe(first_budget, folder => peeks.peek(folder), () => rng.next())
 
   var stack = [root].list(), folders = 0, is_whole = true
   while stack.pop() is some(branch) {
-    subfolders = survey.visit(branch, list_folder) catch io.Error(failure) {
+    subfolders = survey.visit(branch, folder => peeks.visit(folder)) catch io.Error(failure) {
       Log.line("skipped {failure}")
       survey.skip(branch)
       is_whole = false
@@ -47,7 +59,7 @@ fn scan(top: Path) -> Bool {
     stack.append(subfolders)
     folders += 1
     if folders % folders_per_report == 0 {
-      survey.probe(budget_per_report, peek, () => rng.next())
+      survey.probe(budget_per_report, folder => peeks.peek(folder), () => rng.next())
       show(survey.report())
     }
   }
