@@ -57,3 +57,4 @@
 - A top lies inside no other branch. No other top's hint or leftover stands for it, and a watch on another top doesn't wait for it.
 - On average, adding, visiting or skipping a top takes no longer for how deep the other tops' walks have gone.
 - The demo's probes read each folder once, and its walk reads it afresh. So a folder that changes in between can mislead an estimate, but not the count.
+- The demo leaves out a report's probes while they've been handed over 100 subfolders for each entry that the walk has seen.

@@ -34,7 +34,7 @@ demo/main.stet scans a real folder, and skips what it can't read:
 
     stet build demo/main.stet -o tmp/demo && tmp/demo FOLDER
 
-**Probes may list one node many times.** Every probe of a branch starts by listing its top node, and a budget counts each listing as 1, however long it takes. If that's costly, as for a folder of 100,000 files, give probes a `list` that remembers its answers, as the demo does. Let the visit list the node afresh, in case it has changed, and forget the answer then.
+**Probes may list one node many times.** Every probe of a branch starts by listing its top node, and a budget counts each listing as 1, however long it takes. If that's costly, as for a folder of 100,000 files, give probes a `list` that remembers its answers, as the demo does. Let the visit list the node afresh, in case it has changed, and forget the answer then. A remembered listing still takes time for each child, so probe less often while a node with very many children waits.
 
 ## Adding another top
 To take on another folder while a scan is under way, add it to the same survey as a *top*. You get a waiting branch for it, and reports then cover all the tops together.

@@ -8,6 +8,9 @@ const first_budget = 200
 const folders_per_report = 100
 const budget_per_report = 10
 
+// Copying this many paths takes less time than reading one entry from the disk.
+const copies_per_entry = 100
+
 // Only folders are nodes, so that a probe doesn't end at the first file that it meets. Each weighs
 // as much as it has entries.
 fn list_folder(folder: Path) -> Listing<Path> {
@@ -22,13 +25,21 @@ fn list_folder(folder: Path) -> Listing<Path> {
 
 // What probes have found in the folders that the walk has yet to visit. Each probe of a branch
 // lists its top folder, which may be far too large to read every time.
-type Peeks { listings: Map<Text, Listing<Path>> = Map() }
+type Peeks { listings: Map<Text, Listing<Path>> = Map(), copied_paths: Int = 0 }
 
 // Probes have to see the tree that the walk will, in which an unreadable folder counts for nothing.
 fn Peeks.peek(edit self, folder: Path) -> Listing<Path> {
-  @listings.get_or_insert_by(folder.display(), () => {
+  listing = copy @listings.get_or_insert_by(folder.display(), () => {
     list_folder(folder) catch _ { Listing { children: [], weight: 0 } }
   })
+
+  @copied_paths += listing.children.size
+  listing
+}
+
+// Even a remembered listing takes time for each subfolder, so probes pause if they outrun the walk.
+fn Peeks.can_afford_more(self, entries_seen: Int) -> Bool {
+  @copied_paths / copies_per_entry <= entries_seen
 }
 
 // The walk reads a folder afresh, since it may have changed. No probe will ask for it again.
@@ -59,7 +70,10 @@ fn scan(top: Path) -> Bool {
     stack.append(subfolders)
     folders += 1
     if folders % folders_per_report == 0 {
-      survey.probe(budget_per_report, folder => peeks.peek(folder), () => rng.next())
+      if peeks.can_afford_more(survey.seen) {
+        survey.probe(budget_per_report, folder => peeks.peek(folder), () => rng.next())
+      }
+
       show(survey.report())
     }
   }

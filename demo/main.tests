@@ -75,3 +75,9 @@ test "a folder that changes or goes after probes saw it counts as the walk finds
   expect meddler.lines.last() == "100.00%: {300 - 24 + 1} entries seen, 0 ± 0 to go"
   expect Log.lines == [`skipped "photos/0": no such file or folder`]
 }
+
+test "probes that keep copying a long list of subfolders wait for the walk to catch up" {
+  var peeks = Peeks {}
+  for _ in 0..1000 { expect peeks.peek("photos").children.size == 12 }
+  expect not peeks.can_afford_more(119) and peeks.can_afford_more(120)
+}
