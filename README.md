@@ -138,6 +138,7 @@ A random number's lowest bits choose the child, so they have to be random too. A
 - Probes can miss a huge branch that hides among small ones, which is common in real folders. The estimate and its spread are then both too low, until a probe or the walk finds it. The bar runs ahead meanwhile, and may wait near its end for most of the walk.
 - When you visit a branch, its first 256 probes pass to its children, and so does the first probe through any child that those missed. A find that's two or more levels down may still be lost, since the probes that its child inherits may all have gone another way.
 - A branch with no probe is guessed from the uncovered probed ones at its depth. Those may not be typical if you choose them yourself, or if the walk isn't depth first and some nodes have far more children than others. The estimate can then be off by many times its spread.
+- A walk that goes deep past dead ends can be hugely overestimated, since it looks like the start of a huge even tree. Follow a spine of 50 nodes that each have a leaf, and the 51 nodes that are left may be guessed at trillions. Probing the waiting branches mends it, so give `probe` enough budget to finish a probe at each depth where one waits.
 - While an uncovered branch has no finished probe, the spread is at least the size that's guessed for it. **A small spread can still hide a huge branch,** since that guess may be far too low.
 - An estimate that nothing at all is left has an infinite spread, even if it rests on hints of 0, unless probes have seen that it's so.
 - Estimates are floats, so they reach 1e308, and beyond that are infinity. `seen` and `exact_total()` are exact Ints. `total` is a float, so if a walk ends on a count above 2^53 that no float holds, `total` is the next float up.

@@ -51,6 +51,20 @@ test "a finished chain still counts in the guess for its siblings" {
   expect "{report.progress}" == "33.33%"
 }
 
+// A node of the spine has a leaf, and then the rest of the spine.
+fn spine(length: Int) -> Listing<Int> {
+  if length == 0 { Listing { children: [] } } else { Listing { children: [0, length - 1] } }
+}
+
+test "a walk past dead ends is far overestimated, until the waiting branches are probed" {
+  var survey = Survey<Int>.new(50), branch = root, rng = random.new(1)
+  for _ in 0..50 { branch = survey.visit(branch, spine)[1] }
+  expect survey.report().remaining > 1e12
+
+  expect survey.probe(51, spine, () => rng.next()) == 51
+  expect survey.report().remaining == 51.0 and survey.report().spread == 0.0
+}
+
 test "progress waits while there's nothing to go on, and then counts the work so far" {
   var survey = Survey<Int>.new(99), branch = root
   for _ in 0..25 {
