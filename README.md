@@ -142,7 +142,8 @@ A random number's lowest bits choose the child, so they have to be random too. A
 - While an uncovered branch has no finished probe, the spread is at least the size that's guessed for it. **A small spread can still hide a huge branch,** since that guess may be far too low.
 - An estimate that nothing at all is left has an infinite spread, even if it rests on hints of 0, unless probes have seen that it's so.
 - Estimates are floats, so they reach 1e308, and beyond that are infinity. `seen` and `exact_total()` are exact Ints. `total` is a float, so if a walk ends on a count above 2^53 that no float holds, `total` is the next float up.
-- A visit takes 0.1 to 1 microsecond, apart from your `list`. A report, or choosing where to probe, takes time in proportion to the number of depths from the shallowest waiting branch to the deepest. Depths above or below those cost no time, unless a probe goes into them. An added top waits at depth 0, so until it's finished, those calls may cross every depth down to the other tops' branches. Memory grows with the greatest depth reached and the most branches that wait at once, each of which keeps at most 256 probes and one more for each of its children.
+- Apart from your `list`, visiting a branch that has no probes takes 0.1 to 1 microsecond on average, and about 0.1 more for each child. A probed branch takes longer, the more probes it passes on and the more probed branches wait. With 256 probes, a visit takes 20 to 40 microseconds on a chain, and about 200 among 10,000 such branches. Among a million probed leaves, it takes about 5.
+- A report, or choosing where to probe, takes time in proportion to the number of depths from the shallowest waiting branch to the deepest. Depths above or below those cost no time, unless a probe goes into them. An added top waits at depth 0, so until it's finished, those calls may cross every depth down to the other tops' branches. Memory grows with the greatest depth reached and the most branches that wait at once, each of which keeps at most 256 probes and one more for each of its children.
 - On average, no call slows with the number of hints and watches, or with how deeply they nest. A walk that hints and watches every branch takes about three or four times as long, apart from your `list`. A hinted or watched branch takes memory until it's finished and, if watched, collected.
 
 ## What's proved
