@@ -2,7 +2,6 @@
 
 ## Open questions about the spec
 1. Should rule 14 hold when the branches wait at more depths than there are probes? A depth that no probe has reached is guessed from its typical size, which can be far too high, and the owner asked to leave that guess alone. So the rule holds once each depth has had a probe, and `probe` sees to those first.
-2. What should happen if a top is added after the walk has ended? Once a report has shown completion, the bar would have to move backward or stay complete too early, against rules 3 and 4. So the top is then refused with `:already_complete`, and needs a new survey. If nothing waits but no report has said so yet, the top is accepted and the walk goes on.
 
 ## Rules that must always hold
 1. The estimated total is never below what I've already seen.
@@ -53,6 +52,7 @@
 - Watching or hinting a branch that isn't waiting fails with `:not_waiting`, even if it had a hint. A second hint for a waiting branch fails with `:already_hinted`, even if it's the same size. A refusal or a failed visit changes nothing.
 - On average, no call slows with the number of hints and watches, or with how deeply they nest.
 - An added top is a new waiting branch at the first top's depth, even if its node equals another's. It's estimated and chosen for probes as any branch at that depth is, and reports cover all the tops together.
+- Once a report has shown completion, a new top is refused with `:already_complete`, and needs a new survey. If nothing waits but no report has said so yet, the top is accepted and the walk goes on.
 - Adding a top lists nothing and counts nothing as seen. The branches that were waiting keep their probes, hints and watches.
 - A top lies inside no other branch. No other top's hint or leftover stands for it, and a watch on another top doesn't wait for it.
 - On average, adding, visiting or skipping a top takes no longer for how deep the other tops' walks have gone.
