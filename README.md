@@ -183,7 +183,7 @@ These rules are proved only of the inner parts that hold the probes, hints and w
 ## What's checked on every call
 If one of these checks failed, the call would panic.
 - No estimate is negative or NaN. From that, it's proved that the total is never below `seen`, at any size and with no rounding in the comparison.
-- The neediest branch is a waiting one.
+- The neediest branch is a waiting one, and so is each that `probe` chooses.
 
 ## What's only tested
 - The estimates, the spread and the choice of the neediest branch, against hand-worked cases, searches of known size, and a plain estimator on generated walks (tests/plain_estimator.tests). That includes what wrong hints and used-up leftovers count for, and that a covered branch is never the neediest and gets none of `probe`'s budget. Some of those walks add tops as they go.

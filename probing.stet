@@ -36,8 +36,8 @@ pub fn Survey.probe<Node: Owned, E>(
   claim @has_same_walk(old self)
 
   for spent in 0..budget {
-    branch = @descents.first_ready() else @take_turn(random()) else return spent
-    @descend(branch, list, random)
+    branch = @descents.first_ready() else @next_in_turn(random()) else return spent
+    @descend(branch, list, random, uses_turn: true)
   }
 
   budget
@@ -59,7 +59,7 @@ pub fn Survey.probe_branch<Node: Owned, E>(
   if not @is_waiting(branch) { fail Refusal.not_waiting }
   for spent in 0..budget {
     if @frontier.findings(branch) is some(findings) and findings.is_exact { return spent }
-    @descend(branch, list, random)
+    @descend(branch, list, random, uses_turn: false)
   }
 
   budget
@@ -71,20 +71,22 @@ pub fn Survey.probe_results(self, branch: Branch) -> ProbeResults? {
   ProbeResults { count: estimates.count, mean: estimates.mean, spread: estimates.deviation() }
 }
 
-fn Survey.take_turn(edit self, random: u64) -> Branch? {
+fn Survey.next_in_turn(self, random: u64) -> Branch? {
   claim if result is some(branch) { @is_waiting(branch) }
 
-  branch = try @frontier.take_turn(random)
+  branch = try @frontier.next_in_turn(random)
   if not @is_waiting(branch) { panic("the frontier has only waiting branches") }
   branch
 }
 
-// Takes one step of a branch's probe, starting one if none is under way.
+// Takes one step of a branch's probe, starting one if none is under way. That uses up a turn only
+// if the package chose the branch.
 fn Survey.descend<Node: Owned, E>(
   edit self,
   branch: Branch,
   list: fn(Node) -> Listing<Node> fails E,
   random: fn() -> u64,
+  uses_turn: Bool,
 ) fails E {
   // Nothing inside a waiting branch has been walked, so this keeps probes out of finished ones.
   proved require @is_waiting(branch)
@@ -98,7 +100,10 @@ fn Survey.descend<Node: Owned, E>(
       steps = descent.steps
       list_for_probe(descent.next, list)
     }
-    none => list_for_probe(@waiting[branch], list)
+    none => {
+      if uses_turn { @frontier.note_turn(branch) }
+      list_for_probe(@waiting[branch], list)
+    }
   } catch failure {
     @frontier.record_failure(branch)
     fail failure

@@ -24,7 +24,7 @@ pub type Frontier {
   saved_sizes: List<Amount> = [],  // Up to date from `end` on.
   end: Size = 0,
   uncovered_count: Size = 0,  // How many branches the levels hold.
-  turns: Int = 0,             // How many probes `take_turn` has placed.
+  turns: Int = 0,             // How many probes the package has placed.
   pub readonly hints: Hints = Hints(),
   shelf: Shelf = Shelf(),  // A branch waits here if the hints cover it, and otherwise in its level.
 }

@@ -7,16 +7,9 @@
 
 part of frontier
 
-// Returns the branch for the next probe, or none if probes have seen every uncovered one whole.
-pub fn Frontier.take_turn(edit self, random: u64) -> Branch? {
-  branch = try @next_in_turn(random)
-  @turns += 1
-  @levels[branch.depth].waiting_since = @turns
-  branch
-}
-
-// The turn goes to the depth that has waited longest for its share, or the shallowest of those.
-fn Frontier.next_in_turn(self, random: u64) -> Branch? {
+// Returns the branch for the next probe, or none if probes have seen every uncovered one whole. The
+// turn goes to the depth that has waited longest for its share, or the shallowest of those.
+pub fn Frontier.next_in_turn(self, random: u64) -> Branch? {
   if @unexplored_level() is some(level) and level.has_untried() { return level.least_tried(random) }
 
   var depths = 0, branches = 0
@@ -32,6 +25,12 @@ fn Frontier.next_in_turn(self, random: u64) -> Branch? {
   })
 
   next
+}
+
+// Sends a branch's depth to the back of the queue.
+pub fn Frontier.note_turn(edit self, branch: Branch) {
+  @turns += 1
+  @levels[branch.depth].waiting_since = @turns
 }
 
 // Half of the turns are shared equally among the depths, so that a crowd of leaves can't shut out a

@@ -11,7 +11,7 @@ fn walk_all(edit survey: Survey<Text>, branches: [Branch], seed: Int, check: fn(
   }
 }
 
-// Probes the neediest branches, and returns the nodes that were listed.
+// Probes the branches in turn, and returns the nodes that were listed.
 fn probed(edit survey: Survey<Text>, budget: Size, list: fn(Text) -> Listing<Text>) -> List<Text> {
   var listed = List<Text>()
   survey.probe(
