@@ -1,5 +1,6 @@
 #!/usr/bin/env python3
-# Checks that the demo's probes add little to its time on large real folders, and prints the times.
+# Checks what the built demo prints and exits with, and that its probes add little to its time on
+# large real folders. It prints the times.
 import resource
 import subprocess
 import sys
@@ -38,9 +39,35 @@ def make_folders(parent, count):
     return folders
 
 
+def expect_run(command, code, out, err):
+    run = subprocess.run(command, capture_output=True, text=True)
+    if (run.returncode, run.stdout, run.stderr) != (code, out, err):
+        sys.exit(f"that isn't what the demo should do: {run}")
+
+
+def check_small_cases(demo, folder):
+    for arguments in [[], [folder, folder]]:
+        expect_run([demo, *arguments], 2, "", "usage: demo FOLDER\n")
+
+    nothing = "100.00%: 0 entries seen, 0 ± 0 to go\n"
+    folder.mkdir()
+    expect_run([demo, folder], 0, nothing, "")
+
+    file = folder / "sub" / "file"
+    file.parent.mkdir()
+    file.touch()
+    expect_run([demo, file], 1, nothing, f'skipped "{file}": it isn\'t a folder\n')
+
+    # Neither link is followed.
+    (folder / "dangling").symlink_to("missing")
+    (folder / "sub" / "back").symlink_to(folder)
+    expect_run([demo, folder], 0, "100.00%: 4 entries seen, 0 ± 0 to go\n", "")
+
+
 with tempfile.TemporaryDirectory() as scratch:
     demo, top = Path(scratch, "demo"), Path(scratch, "top")
     subprocess.run(["stet", "build", "demo/main.stet", "-o", demo], check=True)
+    check_small_cases(demo, Path(scratch, "small"))
 
     # The walk takes the last name first, so the large folder waits and is probed meanwhile.
     large, many = top / "large", top / "many"

@@ -1,6 +1,6 @@
 import random
 import treesize { Branch, Listing, Survey, root }
-import ./trees { binary, full, opened, queens }
+import ./trees { binary, full, opened, outlook, queens }
 
 test "with no probes, the part already walked stands in for the rest" {
   var survey = Survey<Int>.new(5), stack = [root].list()
@@ -94,6 +94,21 @@ test "one empty branch doesn't fill the bar while its siblings are unknown" {
   }
 
   expect "{survey.report().progress}" == "1.00%"
+}
+
+test "a report before any probe can use up most of the bar, which then waits for the walk" {
+  var (survey, found) = opened([0, 1])
+  _ = survey.visit(found[0], binary)
+  expect outlook(edit survey) == (1.0, 0.0, 1.0) and "{survey.report().progress}" == "66.67%"
+
+  survey.hint(found[1], 15)
+  var stack = [found[1]].list()
+  while survey.seen < 12 and stack.pop() is some(branch) {
+    stack.append(survey.visit(branch, height => full(height, 14)))
+    expect "{survey.report().progress}" == if survey.seen <= 11 { "66.67%" } else { "70.59%" }
+  }
+
+  expect survey.seen == 12
 }
 
 test "a walk that sees nothing still completes" {

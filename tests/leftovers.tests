@@ -79,6 +79,17 @@ test "a skip takes nothing from a leftover, and a skipped hint gives nothing bac
   expect outlook(edit survey) == (4.0, 4.0, 0.0)
 }
 
+test "in a scan by bytes, a right hint doubles the total unless the empty folder is hinted too" {
+  (hints_folder, total, spread) = each((false, 2000.0, 1000.0), (true, 1000.0, F64.infinity()))
+  var survey = hinted_top(1000)
+  found = survey.visit(root, _ => Listing<Text> { children: ["file", "empty folder"], weight: 0 })
+  if hints_folder { survey.hint(found[1], 0) }
+  _ = survey.visit(found[0], _ => Listing<Text> { children: [], weight: 1000 })
+
+  report = survey.report()
+  expect report.total == total and report.spread == spread
+}
+
 data Unreadable {}
 
 test "a refused hint or a failed visit takes nothing from a leftover" {

@@ -62,3 +62,18 @@ test "the spread says how far estimates really fall from the truth" {
 }
 
 fn eight_queens(placed: List<Int>) -> Listing<List<Int>> { queens(placed, 8) }
+
+// A node is a leaf, and is known by its weight.
+fn leaf(weight: Int) -> Listing<Int> { Listing { children: [], weight } }
+
+test "with unprobed branches at two depths, the spread is the larger guess and not their sum" {
+  var (survey, heavy) = opened([10, 10, 10, 0])
+  light = survey.visit(heavy[3], _ => Listing<Int> { children: [4, 4, 4] })
+  for branch in heavy[..2] + light[..2] { survey.probe_branch(branch, 1, leaf, () => 0) }
+  expect outlook(edit survey) == (42.0, 0.0, 10.0)
+
+  survey.probe_branch(heavy[2], 1, leaf, () => 0)
+  expect outlook(edit survey) == (42.0, 0.0, 4.0)
+  survey.probe_branch(light[2], 1, leaf, () => 0)
+  expect outlook(edit survey) == (42.0, 0.0, 0.0)
+}

@@ -47,6 +47,21 @@ test "the depths that a walk passes through don't take every turn from one that 
   expect probes_of(survey, [found[0]]) == 50
 }
 
+test "probing a branch of my own choice uses no turn" {
+  var (survey, found) = opened([1, 2]), rng = random.new(each(0..4))
+  a = found[0]
+  b = survey.visit(found[1], _ => Listing<Int> { children: [1] })[0]
+  survey.probe(2, binary, () => rng.next())
+  expect (probes_of(survey, [a]), probes_of(survey, [b])) == (0, 1)
+
+  survey.probe_branch(a, 10, binary, () => rng.next())
+  expect (probes_of(survey, [a]), probes_of(survey, [b])) == (5, 1)
+  for counts in [(6, 1), (6, 2)] {
+    survey.probe(2, binary, () => rng.next())
+    expect (probes_of(survey, [a]), probes_of(survey, [b])) == counts
+  }
+}
+
 data Unreadable {}
 
 test "a branch that can't be listed gets ever fewer turns, even with a depth to itself" {
