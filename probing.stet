@@ -67,7 +67,9 @@ pub fn Survey.probe_branch<Node: Owned, E>(
 
 // Returns none if the branch isn't waiting, or no probe of it has reached a leaf.
 pub fn Survey.probe_results(self, branch: Branch) -> ProbeResults? {
-  estimates = (try @frontier.findings(branch)).estimates
+  findings = try @frontier.findings(branch)
+  if not findings.has_estimate() { return none }
+  estimates = findings.estimates
   ProbeResults { count: estimates.count, mean: estimates.mean, spread: estimates.deviation() }
 }
 

@@ -88,7 +88,7 @@ pub fn Survey.new(take top: Node) -> Survey<Node> {
   var waiting = Map<Branch, Node>()
   waiting[root] = top
   var frontier = Frontier()
-  frontier.add(root)
+  frontier.add_top(root)
   Survey { waiting, next_number: root.number + 1, frontier }
 }
 

@@ -31,34 +31,20 @@ pub type Frontier {
 
 pub fn Frontier.new() -> Frontier { Frontier {} }
 
-pub fn Frontier.add(edit self, branch: Branch, is_covered: Bool = false) {
-  @reach(branch.depth)
-  if is_covered {
-    @shelf.add(branch, none)
-  } else {
-    @queue_if_empty(branch.depth)
-    @levels[branch.depth].add(branch)
-    @uncovered_count += 1
-  }
-
-  @end = max(@end, branch.depth + 1)
-}
-
-// Adds a top to a walk that has begun, in which the levels may have been empty.
 pub fn Frontier.add_top(edit self, top: Branch) {
-  @add(top)
+  @add(top, none, is_covered: false)
   @drop_empty_end()
 }
 
 // Gives a hint to a waiting branch that has none. Returns the branches that this uncovers.
 pub fn Frontier.hint(edit self, branch: Branch, size: Int) -> List<Branch> {
   if not @hints.covers(branch) {
-    @shelf.add(branch, @levels[branch.depth].withdraw(branch))
-    @uncovered_count -= 1
+    findings = @remove(branch, is_covered: false)
+    @add(branch, findings, is_covered: true)
   }
 
   uncovered = @hints.add(branch, size)
-  @unshelve(uncovered)
+  @uncover(uncovered)
   @drop_empty_end()
   uncovered
 }
@@ -72,43 +58,48 @@ pub fn Frontier.advance(
   children: [Branch],
 ) -> ignorable List<Branch> {
   @profiles[branch.depth].add(weight, children.size)
-  if @hints.covers(branch) { return @advance_covered(branch, weight, children) }
-  for child in children { @add(child) }
-  @hand_on(@levels[branch.depth].remove(branch), children)
-  @uncovered_count -= 1
-  @drop_empty_end()
-  []
-}
 
-fn Frontier.advance_covered(
-  edit self,
-  branch: Branch,
-  weight: Int,
-  children: [Branch],
-) -> List<Branch> {
-  uncovered = @hints.pass(branch, weight, children)
-  @unshelve(uncovered)
-  for child in children { @add(child, @hints.covers(child)) }
-  if @shelf.remove(branch) is some(findings) { @hand_on(findings.into_trails(), children) }
+  // The hints know nothing of an uncovered branch, and cover none of its children.
+  is_covered = @hints.covers(branch)
+  uncovered = if is_covered { @hints.pass(branch, weight, children) } else { [] }
+  @uncover(uncovered)
+  for child in children { @add(child, none, is_covered and @hints.covers(child)) }
+  if @remove(branch, is_covered) is some(findings) { @hand_on(findings, children) }
   @drop_empty_end()
   uncovered
 }
 
-inline fn Frontier.hand_on(edit self, take trails: List<Trail>, children: [Branch]) {
-  for trail in take trails {
-    (chosen, rest) = trail.below(children.size) else continue
-    @record_outcome(children[chosen], rest)
+inline fn Frontier.add(edit self, branch: Branch, take findings: Findings?, is_covered: Bool) {
+  @reach(branch.depth)
+  if is_covered {
+    @shelf.add(branch, findings)
+  } else {
+    @queue_if_empty(branch.depth)
+    @levels[branch.depth].add(branch, findings)
+    @uncovered_count += 1
+  }
+
+  @end = max(@end, branch.depth + 1)
+}
+
+// Returns the branch's findings if probes have tried it.
+inline fn Frontier.remove(edit self, branch: Branch, is_covered: Bool) -> Findings? {
+  if is_covered { return @shelf.remove(branch) }
+  @uncovered_count -= 1
+  @levels[branch.depth].remove(branch)
+}
+
+inline fn Frontier.uncover(edit self, branches: [Branch]) {
+  for branch in branches {
+    findings = @remove(branch, is_covered: true)
+    @add(branch, findings, is_covered: false)
   }
 }
 
-fn Frontier.unshelve(edit self, branches: [Branch]) {
-  @uncovered_count += branches.size
-  for branch in branches {
-    @queue_if_empty(branch.depth)
-    match @shelf.remove(branch) {
-      some(findings) => @levels[branch.depth].add_tried(branch, findings)
-      none => @levels[branch.depth].add(branch)
-    }
+fn Frontier.hand_on(edit self, take findings: Findings, children: [Branch]) {
+  for trail in findings.into_trails() {
+    (chosen, rest) = trail.below(children.size) else continue
+    @record_outcome(children[chosen], rest)
   }
 }
 
@@ -134,6 +125,7 @@ fn Frontier.record_outcome(edit self, branch: Branch, take outcome: Trail?) {
   }
 }
 
+// Returns none unless the branch is waiting, and probes have tried it.
 pub fn Frontier.findings(self, branch: Branch) -> read Findings? {
   if @hints.covers(branch) { return @shelf.findings(branch) }
   (try @levels.get(branch.depth)).findings(branch)

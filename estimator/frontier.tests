@@ -4,7 +4,7 @@ import ./branch { child_of, new_top, root }
 // room that it keeps for their tallies.
 test "a level gives its memory back once the walk has emptied it" {
   var frontier = Frontier()
-  frontier.add(root)
+  frontier.add_top(root)
   children = List.filled_by(100, position => child_of(root, position + 1))
   frontier.advance(root, 1, children)
   for child in children {
@@ -31,7 +31,7 @@ type Length = Int where 0 <= it <= 8
 
 test "passing over the depths where nothing waits changes no typical size" (moves: [Move; 40]) {
   var frontier = Frontier(), waiting = [root].list(), number = 0
-  frontier.add(root)
+  frontier.add_top(root)
   for move in moves {
     match move {
       :visit(pick, weight, width) => {
@@ -72,7 +72,7 @@ test "passing over the depths where nothing waits changes no typical size" (move
     // A decoy just above the shallowest waiting branch shows whether that depth is looked at.
     if waiting.map(branch => branch.depth).min() is some(shallowest) and shallowest > 0 {
       var baited = copy frontier
-      baited.levels[shallowest - 1].add(root)
+      baited.levels[shallowest - 1].add(root, none)
       baited.each_level((level, _) => expect level != baited.levels[shallowest - 1])
     }
   }

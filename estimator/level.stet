@@ -26,29 +26,23 @@ pub fn Level.is_empty(self) -> Bool { @untried.is_empty() and @tried.is_empty() 
 
 pub fn Level.has_untried(self) -> Bool { not @untried.is_empty() }
 
-pub fn Level.add(edit self, branch: Branch) {
-  @untried.add(branch)
+// Adds a branch, with its findings if probes have tried it.
+pub inline fn Level.add(edit self, branch: Branch, take findings: Findings?) {
+  match take findings {
+    some(found) => @add_tried(branch, found)
+    none => @untried.add(branch)
+  }
+
   @peak = max(@peak, @size())
 }
 
-pub fn Level.add_tried(edit self, branch: Branch, take findings: Findings) {
+fn Level.add_tried(edit self, branch: Branch, take findings: Findings) {
   @tallies.push(Tally(branch, findings))
   @tried[branch] = findings
-  @peak = max(@peak, @size())
 }
 
-// Removes a branch, and returns the trails of its probes. Most branches are untried, and going
-// through `withdraw` would slow every visit.
-pub inline fn Level.remove(edit self, branch: Branch) -> List<Trail> {
-  var trails = List<Trail>()
-  if not @untried.swap_remove(branch) { trails = @remove_tried(branch).into_trails() }
-  if @has_slack() { @shrink() }
-  trails
-}
-
-// Removes a branch that goes on waiting elsewhere, and returns its findings if probes have tried
-// it.
-pub fn Level.withdraw(edit self, branch: Branch) -> Findings? {
+// Removes a branch, and returns its findings if probes have tried it.
+pub inline fn Level.remove(edit self, branch: Branch) -> Findings? {
   findings = if @untried.swap_remove(branch) { none } else { some(@remove_tried(branch)) }
   if @has_slack() { @shrink() }
   findings
@@ -82,11 +76,7 @@ pub fn Level.record(edit self, branch: Branch, take outcome: Trail?) {
   @tallies.set(position, Tally(branch, findings))
 }
 
-// Returns none unless the branch is a probed one.
-pub fn Level.findings(self, branch: Branch) -> read Findings? {
-  findings = try @tried.get(branch)
-  if findings.has_estimate() { findings } else { none }
-}
+pub fn Level.findings(self, branch: Branch) -> read Findings? { @tried.get(branch) }
 
 pub fn Level.remaining(self, typical_size: Amount) -> Amount {
   times(@branch_count(), @sizes(typical_size).mean)

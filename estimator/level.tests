@@ -8,7 +8,7 @@ test "a level gives its memory back even if one branch is left behind" {
   var level = Level()
   branches = List.filled_by(1000, position => child_of(root, position + 1))
   for branch in branches {
-    level.add(branch)
+    level.add(branch, none)
     level.record(branch, leaf())
   }
 
@@ -25,13 +25,14 @@ test "a level's room stays in proportion to the branches that wait in it" (burst
       :add(count, is_probed) => for _ in 0..count {
         number += 1
         branch = child_of(root, number)
-        level.add(branch)
+        level.add(branch, none)
         if is_probed { level.record(branch, leaf()) }
         waiting.push((branch, is_probed))
       }
       :remove_all_but(count) => while waiting.size > max(Int(count), 1) {
         (branch, is_probed) = waiting.swap_remove(number % waiting.size)
-        expect level.remove(branch).size == (if is_probed { 1 } else { 0 })
+        expect level.remove(branch).map(findings => findings.into_trails().size)
+          == if is_probed { some(1) } else { none }
       }
     }
 

@@ -39,8 +39,4 @@ pub fn Shelf.record(edit self, branch: Branch, take outcome: Trail?) {
   @add(branch, findings)
 }
 
-// Returns none unless the branch is a probed one.
-pub fn Shelf.findings(self, branch: Branch) -> read Findings? {
-  findings = try @tried.get(branch)
-  if findings.has_estimate() { findings } else { none }
-}
+pub fn Shelf.findings(self, branch: Branch) -> read Findings? { @tried.get(branch) }
