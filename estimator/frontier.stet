@@ -9,20 +9,16 @@ import ./branch { Branch }
 import ./findings { Findings }
 import ./hints { Hints }
 import ./level { Level }
-import ./profile { Profile }
+import ./profiles { Profiles }
 import ./shelf { Shelf }
 import ./trail { Step, Trail }
 
 // A size, the part of it that rests on hints, and its standard error.
 pub data Estimate { size: Amount = 0.0, hinted: Amount = 0.0, error: Amount = 0.0 }
 
-// Each list has an item for every depth that has been reached. Branches wait only at depths less
-// than `end`. From there on, only a probe can change a profile, so the typical sizes are saved.
 pub type Frontier {
-  levels: List<Level> = [],
-  profiles: List<Profile> = [],
-  saved_sizes: List<Amount> = [],  // Up to date from `end` on.
-  end: Size = 0,
+  levels: List<Level> = [],  // One for each depth at which a branch has waited.
+  profiles: Profiles = Profiles(),
   uncovered_count: Size = 0,  // How many branches the levels hold.
   turns: Int = 0,             // How many probes the package has placed.
   pub readonly hints: Hints = Hints(),
@@ -33,7 +29,7 @@ pub fn Frontier.new() -> Frontier { Frontier {} }
 
 pub fn Frontier.add_top(edit self, top: Branch) {
   @add(top, none, is_covered: false)
-  @drop_empty_end()
+  @close_empty_depths()
 }
 
 // Gives a hint to a waiting branch that has none. Returns the branches that this uncovers.
@@ -45,7 +41,7 @@ pub fn Frontier.hint(edit self, branch: Branch, size: Int) -> List<Branch> {
 
   uncovered = @hints.add(branch, size)
   @uncover(uncovered)
-  @drop_empty_end()
+  @close_empty_depths()
   uncovered
 }
 
@@ -57,7 +53,7 @@ pub fn Frontier.advance(
   weight: Int,
   children: [Branch],
 ) -> ignorable List<Branch> {
-  @profiles[branch.depth].add(weight, children.size)
+  @profiles.add_visit(branch.depth, weight, children.size)
 
   // The hints know nothing of an uncovered branch, and cover none of its children.
   is_covered = @hints.covers(branch)
@@ -65,12 +61,13 @@ pub fn Frontier.advance(
   @uncover(uncovered)
   for child in children { @add(child, none, is_covered and @hints.covers(child)) }
   if @remove(branch, is_covered) is some(findings) { @hand_on(findings, children) }
-  @drop_empty_end()
+  @close_empty_depths()
   uncovered
 }
 
 inline fn Frontier.add(edit self, branch: Branch, take findings: Findings?, is_covered: Bool) {
-  @reach(branch.depth)
+  @profiles.open(branch.depth)
+  while @levels.size <= branch.depth { @levels.push(Level()) }
   if is_covered {
     @shelf.add(branch, findings)
   } else {
@@ -78,8 +75,6 @@ inline fn Frontier.add(edit self, branch: Branch, take findings: Findings?, is_c
     @levels[branch.depth].add(branch, findings)
     @uncovered_count += 1
   }
-
-  @end = max(@end, branch.depth + 1)
 }
 
 // Returns the branch's findings if probes have tried it.
@@ -105,12 +100,7 @@ fn Frontier.hand_on(edit self, take findings: Findings, children: [Branch]) {
 
 // Records a probe that went from a waiting branch to a leaf.
 pub fn Frontier.record(edit self, branch: Branch, steps: [Step]) {
-  for down, step in steps {
-    @reach(branch.depth + down)
-    @profiles[branch.depth + down].add(step.weight, step.child_count)
-  }
-
-  for depth in reverse @end..branch.depth + steps.size { @save_size(depth) }
+  @profiles.add_probe(branch.depth, steps)
   @record_outcome(branch, Trail(steps))
 }
 
@@ -168,54 +158,32 @@ pub fn Frontier.neediest(self, random: u64) -> Branch? {
 
 // Uncovered branches at a depth that neither the walk nor a probe has explored could hold anything.
 fn Frontier.unexplored_level(self) -> read Level? {
-  level = try @levels.last()
-  if (try @profiles.last()).is_empty() and not level.is_empty() { level } else { none }
+  level = try @levels.get(try @profiles.unexplored_depth())
+  if level.is_empty() { none } else { level }
 }
 
 // Visits each level that has branches, with the size that the profiles suggest for one of them.
 // It goes up from the deepest, and stops once it has met all their branches.
 fn Frontier.each_level(self, visit: fn(Level, Amount)) {
   if @uncovered_count == 0 { return }
-  var typical_size = @saved_size(@end), unmet = @uncovered_count
-  for depth in reverse 0..@end {
+  var unmet = @uncovered_count
+  @profiles.climb((depth, typical_size) => {
     level = @levels[depth]
-    typical_size = @profiles[depth].typical_size(typical_size)
-    if level.is_empty() { continue }
-    visit(level, typical_size)
+    if not level.is_empty() { visit(level, typical_size) }
     unmet -= level.size()
-    if unmet == 0 { return }
-  }
+    unmet > 0
+  })
 }
 
-// A visit extends the waiting depths by at most one, so on average this takes constant time. It's
-// put off while the levels are empty, so that a walk's last visit needn't climb back to the top.
-fn Frontier.drop_empty_end(edit self) {
+// Closes the depths below the deepest waiting branch. A visit opens at most one, so on average this
+// takes constant time. It's put off while the levels are empty, so that a walk's last visit needn't
+// climb back to the top.
+fn Frontier.close_empty_depths(edit self) {
   if @uncovered_count == 0 { return }
-  while @is_empty_at(@end - 1) {
-    @end -= 1
-    @save_size(@end)
-  }
+  while @is_empty_at(@profiles.open_count - 1) { @profiles.close_deepest() }
 }
 
 // Covered branches count too, since visiting one changes the profile at its depth.
 fn Frontier.is_empty_at(self, depth: Size) -> Bool {
   @levels[depth].is_empty() and @shelf.is_empty_at(depth)
-}
-
-// The size that's saved for the next depth has to be up to date.
-fn Frontier.save_size(edit self, depth: Size) {
-  @saved_sizes[depth] = @profiles[depth].typical_size(@saved_size(depth + 1))
-}
-
-// There's nothing below the last depth.
-fn Frontier.saved_size(self, depth: Size) -> Amount {
-  if depth == @saved_sizes.size { 0.0 } else { @saved_sizes[depth] }
-}
-
-fn Frontier.reach(edit self, depth: Size) {
-  while @levels.size <= depth {
-    @levels.push(Level())
-    @profiles.push(Profile())
-    @saved_sizes.push(0.0)
-  }
 }

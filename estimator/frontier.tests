@@ -1,4 +1,5 @@
 import ./branch { child_of, new_top, root }
+import ./profile { Profile }
 
 // A test can't see spare capacity, but a level that has had probes differs from a new one in the
 // room that it keeps for their tallies.
@@ -29,8 +30,15 @@ type Move =
 type Width = Int where 0 <= it <= 2
 type Length = Int where 0 <= it <= 8
 
+// Adds a node to the test's own profiles, from which it works each size out afresh.
+fn meet(edit met: List<Profile>, depth: Size, weight: Int, child_count: Size) {
+  met.grow_to(depth + 1, Profile())
+  met[depth].add(weight, child_count)
+}
+
 test "passing over the depths where nothing waits changes no typical size" (moves: [Move; 40]) {
   var frontier = Frontier(), waiting = [root].list(), number = 0
+  var met = List<Profile>()
   frontier.add_top(root)
   for move in moves {
     match move {
@@ -40,12 +48,17 @@ test "passing over the depths where nothing waits changes no typical size" (move
         children = List.filled_by(count, at => child_of(branch, number + at + 1))
         number += count
         frontier.advance(branch, weight, children)
+        meet(edit met, branch.depth, weight, count)
         waiting.extend(children)
       }
       :probe(pick, weight, length) => {
         var steps = List.filled(length, Step { weight, child_count: 2, chosen: 0 })
         steps.push(Step { weight, child_count: 0, chosen: none })
-        frontier.record(waiting[Int(pick) % waiting.size], steps)
+        branch = waiting[Int(pick) % waiting.size]
+        frontier.record(branch, steps)
+        for down, step in steps {
+          meet(edit met, branch.depth + down, weight, step.child_count)
+        }
       }
       :hint(pick, size) => {
         branch = waiting[Int(pick) % waiting.size]
@@ -59,15 +72,17 @@ test "passing over the depths where nothing waits changes no typical size" (move
     }
 
     uncovered = waiting.filter(branch => not frontier.hints.covers(branch))
+    met.grow_to((waiting.map(branch => branch.depth).max() else 0) + 1, Profile())
     var expected = List<Amount>(), found = List<Amount>(), size: Amount = 0.0
-    for depth, profile in reverse frontier.profiles {
+    for depth, profile in reverse met {
       size = profile.typical_size(size)
       if uncovered.any(branch => branch.depth == depth) { expected.push(size) }
     }
 
     frontier.each_level((_, typical_size) => found.push(typical_size))
     expect found == expected and frontier.uncovered_count == uncovered.size
-    expect uncovered.is_empty() or waiting.map(branch => branch.depth).max() == frontier.end - 1
+    expect uncovered.is_empty()
+      or waiting.map(branch => branch.depth).max() == frontier.profiles.open_count - 1
 
     // A decoy just above the shallowest waiting branch shows whether that depth is looked at.
     if waiting.map(branch => branch.depth).min() is some(shallowest) and shallowest > 0 {
