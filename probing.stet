@@ -15,7 +15,7 @@ pub data ProbeResults {
 pub fn Survey.neediest(self, random: u64) -> Branch? {
   claim if result is some(branch) { @is_waiting(branch) }
 
-  branch = try @frontier.neediest(random)
+  branch = try find_neediest(@frontier, random)
   if not @is_waiting(branch) { panic("the frontier has only waiting branches") }
   branch
 }

@@ -10,7 +10,9 @@ part hinting, probing, watching
 import ./display/progress { Meter }
 import ./estimator/branch as branches
 import ./estimator/descents { Descent, Descents }
-import ./estimator/frontier { Estimate, Frontier }
+import ./estimator/estimate { Estimate, estimate_remaining }
+import ./estimator/frontier { Frontier }
+import ./estimator/neediest { find_neediest }
 import ./estimator/total { exact_limit, is_at_least, total_of }
 import ./estimator/trail { Step, pick }
 import ./estimator/watches { Watches }
@@ -240,7 +242,7 @@ pub fn Survey.report(edit self) -> Report {
     result.exact_total() is none
   }
 
-  remaining = if @is_done() { Estimate {} } else { @frontier.remaining() }
+  remaining = if @is_done() { Estimate {} } else { estimate_remaining(@frontier) }
   if @is_done() {
     @meter.finish()
   } else if remaining.error.is_finite() {

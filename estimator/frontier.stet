@@ -1,6 +1,6 @@
-// Estimates what a walk has left, which is all that's in its waiting branches. They're grouped by
+// Holds the waiting branches, and what probes have found in them. The uncovered ones are grouped by
 // depth, so that one can be guessed from others like it. A branch drops out once it's visited, so
-// nothing that has been counted is guessed as well. One that hints cover isn't guessed at all.
+// nothing that has been counted is guessed as well.
 
 part turns
 
@@ -13,16 +13,14 @@ import ./profiles { Profiles }
 import ./shelf { Shelf }
 import ./trail { Step, Trail }
 
-// A size, the part of it that rests on hints, and its standard error.
-pub data Estimate { size: Amount = 0.0, hinted: Amount = 0.0, error: Amount = 0.0 }
-
+// A branch waits on the shelf if the hints cover it, and otherwise in its level.
 pub type Frontier {
   levels: List<Level> = [],  // One for each depth at which a branch has waited.
   profiles: Profiles = Profiles(),
   uncovered_count: Size = 0,  // How many branches the levels hold.
   turns: Int = 0,             // How many probes the package has placed.
   pub readonly hints: Hints = Hints(),
-  shelf: Shelf = Shelf(),  // A branch waits here if the hints cover it, and otherwise in its level.
+  pub readonly shelf: Shelf = Shelf(),
 }
 
 pub fn Frontier.new() -> Frontier { Frontier {} }
@@ -121,50 +119,15 @@ pub fn Frontier.findings(self, branch: Branch) -> read Findings? {
   (try @levels.get(branch.depth)).findings(branch)
 }
 
-pub fn Frontier.remaining(self) -> Estimate {
-  var estimate = Estimate {}, largest_guess: Amount = 0.0
-  @each_level((level, typical_size) => {
-    estimate.size += level.remaining(typical_size)
-    estimate.error = estimate.error.hypot(level.error(typical_size))
-    largest_guess = max(largest_guess, level.guess(typical_size))
-  })
-
-  // However well the probed branches agree, one that no probe has seen may be unlike them.
-  estimate.error = max(estimate.error, largest_guess)
-  estimate.hinted = F64(@hints.total)
-  estimate.size += estimate.hinted
-
-  // Errors are scaled by the sizes found so far, so a guess of nothing would pass for certain.
-  is_empty_guess = estimate.size == 0.0 and (@neediest(0) is not none or not @shelf.is_weightless())
-  if is_empty_guess or @unexplored_level() is not none { estimate.error = F64.infinity() }
-  estimate
-}
-
-pub fn Frontier.neediest(self, random: u64) -> Branch? {
-  if @unexplored_level() is some(level) and level.has_untried() {
-    return level.neediest(F64.infinity(), random)
-  }
-
-  var greatest_need = 0.0, neediest: Branch? = none
-  @each_level((level, typical_size) => {
-    need = level.need(typical_size)
-    if need > greatest_need {
-      (greatest_need, neediest) = (need, level.neediest(typical_size, random))
-    }
-  })
-
-  neediest
-}
-
 // Uncovered branches at a depth that neither the walk nor a probe has explored could hold anything.
-fn Frontier.unexplored_level(self) -> read Level? {
+pub fn Frontier.unexplored_level(self) -> read Level? {
   level = try @levels.get(try @profiles.unexplored_depth())
   if level.is_empty() { none } else { level }
 }
 
 // Visits each level that has branches, with the size that the profiles suggest for one of them.
 // It goes up from the deepest, and stops once it has met all their branches.
-fn Frontier.each_level(self, visit: fn(Level, Amount)) {
+pub fn Frontier.each_level(self, visit: fn(Level, Amount)) {
   if @uncovered_count == 0 { return }
   var unmet = @uncovered_count
   @profiles.climb((depth, typical_size) => {

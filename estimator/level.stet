@@ -123,7 +123,7 @@ pub fn Level.reliability(self) -> Amount {
 }
 
 // It's drawn at random, to keep the sample fair.
-fn Level.draw_untried(self, random: u64) -> Branch? {
+pub fn Level.draw_untried(self, random: u64) -> Branch? {
   if @has_untried() { @untried.key_at(pick(@untried.size, random)) } else { none }
 }
 
