@@ -15,9 +15,7 @@ pub data ProbeResults {
 pub fn Survey.neediest(self, random: u64) -> Branch? {
   claim if result is some(branch) { @is_waiting(branch) }
 
-  branch = try find_neediest(@frontier, random)
-  if not @is_waiting(branch) { panic("the frontier has only waiting branches") }
-  branch
+  @checked_choice(find_neediest(@frontier, random))
 }
 
 // Probes the uncovered branches in turn, whatever sizes it finds, which keeps the estimate fair. It
@@ -36,7 +34,9 @@ pub fn Survey.probe<Node: Owned, E>(
   claim @has_same_walk(old self)
 
   for spent in 0..budget {
-    branch = @descents.first_ready() else @next_in_turn(random()) else return spent
+    branch = @descents.first_ready()
+      else @checked_choice(next_in_turn(@frontier, random()))
+      else return spent
     @descend(branch, list, random, uses_turn: true)
   }
 
@@ -73,10 +73,11 @@ pub fn Survey.probe_results(self, branch: Branch) -> ProbeResults? {
   ProbeResults { count: estimates.count, mean: estimates.mean, spread: estimates.deviation() }
 }
 
-fn Survey.next_in_turn(self, random: u64) -> Branch? {
+// The frontier isn't proved to hold just the waiting branches, so each choice from it is checked.
+fn Survey.checked_choice(self, choice: Branch?) -> Branch? {
   claim if result is some(branch) { @is_waiting(branch) }
 
-  branch = try @frontier.next_in_turn(random)
+  branch = try choice
   if not @is_waiting(branch) { panic("the frontier has only waiting branches") }
   branch
 }
@@ -103,7 +104,7 @@ fn Survey.descend<Node: Owned, E>(
       list_for_probe(descent.next, list)
     }
     none => {
-      if uses_turn { @frontier.note_turn(branch) }
+      if uses_turn { @frontier.take_turn(branch) }
       list_for_probe(@waiting[branch], list)
     }
   } catch failure {

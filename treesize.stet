@@ -15,6 +15,7 @@ import ./estimator/frontier { Frontier }
 import ./estimator/neediest { find_neediest }
 import ./estimator/total { exact_limit, is_at_least, total_of }
 import ./estimator/trail { Step, pick }
+import ./estimator/turns { next_in_turn }
 import ./estimator/watches { Watches }
 
 // What a node adds to the tree's size, in the caller's own unit, such as bytes.

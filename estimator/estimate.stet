@@ -10,7 +10,7 @@ pub data Estimate { size: Amount = 0.0, hinted: Amount = 0.0, error: Amount = 0.
 
 pub fn estimate_remaining(frontier: Frontier) -> Estimate {
   var estimate = Estimate {}, largest_guess: Amount = 0.0
-  frontier.each_level((level, typical_size) => {
+  frontier.each_level((_, level, typical_size) => {
     estimate.size += level.remaining(typical_size)
     estimate.error = estimate.error.hypot(level.error(typical_size))
     largest_guess = max(largest_guess, level.guess(typical_size))

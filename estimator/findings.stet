@@ -52,15 +52,16 @@ pub fn Findings.need(self) -> Amount {
 }
 
 // The share of its doubt that a branch's need is. It falls faster with each probe than the error
-// does, because a branch that has looked small may hide most of the tree, and has to get its turn.
+// does, because a branch that has looked small may still hide most of the tree.
 pub fn Findings.urgency(self) -> Amount { 1.0 / (@tries() * (@tries() + 1.0)) }
 
-// It's 1 until a probe fails, and then falls with the share of the tries that were failures.
+// The share of its turns that a branch is still worth. It's 1 until a probe fails, and then falls
+// with the share of the tries that were failures.
 pub fn Findings.reliability(self) -> Amount { F64(@estimates.count + 1) / (@tries() + 1.0) }
 
 // Failed probes count too, or a branch that can't be listed would take every turn. They're squared,
 // since each one also ends a call and leaves its budget unspent.
-fn Findings.tries(self) -> Amount { F64(@estimates.count) + F64(@failures).powi(2) }
+pub fn Findings.tries(self) -> Amount { F64(@estimates.count) + F64(@failures).powi(2) }
 
 // How far off one of some estimates may be. Their mean counts too, since estimates that agree may
 // all have missed something, and the 1 keeps a branch in the running where they found no weight at

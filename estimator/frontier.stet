@@ -2,8 +2,6 @@
 // depth, so that one can be guessed from others like it. A branch drops out once it's visited, so
 // nothing that has been counted is guessed as well.
 
-part turns
-
 import ./amount { Amount }
 import ./branch { Branch }
 import ./findings { Findings }
@@ -12,13 +10,14 @@ import ./level { Level }
 import ./profiles { Profiles }
 import ./shelf { Shelf }
 import ./trail { Step, Trail }
+import ./turn_queue { TurnQueue }
 
 // A branch waits on the shelf if the hints cover it, and otherwise in its level.
 pub type Frontier {
   levels: List<Level> = [],  // One for each depth at which a branch has waited.
   profiles: Profiles = Profiles(),
   uncovered_count: Size = 0,  // How many branches the levels hold.
-  turns: Int = 0,             // How many probes the package has placed.
+  pub readonly queue: TurnQueue = TurnQueue(),
   pub readonly hints: Hints = Hints(),
   pub readonly shelf: Shelf = Shelf(),
 }
@@ -69,7 +68,9 @@ inline fn Frontier.add(edit self, branch: Branch, take findings: Findings?, is_c
   if is_covered {
     @shelf.add(branch, findings)
   } else {
-    @queue_if_empty(branch.depth)
+    // A depth that gets its first branch joins the back of the queue. Otherwise the depths that a
+    // walk keeps emptying and filling would take the turns of those that wait for it.
+    if @levels[branch.depth].is_empty() { @queue.join(branch.depth) }
     @levels[branch.depth].add(branch, findings)
     @uncovered_count += 1
   }
@@ -95,6 +96,9 @@ fn Frontier.hand_on(edit self, take findings: Findings, children: [Branch]) {
     @record_outcome(children[chosen], rest)
   }
 }
+
+// Records that the package has chosen an uncovered branch for a probe.
+pub fn Frontier.take_turn(edit self, branch: Branch) { @queue.take_turn(branch.depth) }
 
 // Records a probe that went from a waiting branch to a leaf.
 pub fn Frontier.record(edit self, branch: Branch, steps: [Step]) {
@@ -125,14 +129,14 @@ pub fn Frontier.unexplored_level(self) -> read Level? {
   if level.is_empty() { none } else { level }
 }
 
-// Visits each level that has branches, with the size that the profiles suggest for one of them.
+// Visits each level that has branches, with its depth and the typical size of a branch there.
 // It goes up from the deepest, and stops once it has met all their branches.
-pub fn Frontier.each_level(self, visit: fn(Level, Amount)) {
+pub fn Frontier.each_level(self, visit: fn(Size, Level, Amount)) {
   if @uncovered_count == 0 { return }
   var unmet = @uncovered_count
   @profiles.climb((depth, typical_size) => {
     level = @levels[depth]
-    if not level.is_empty() { visit(level, typical_size) }
+    if not level.is_empty() { visit(depth, level, typical_size) }
     unmet -= level.size()
     unmet > 0
   })

@@ -79,7 +79,7 @@ test "passing over the depths where nothing waits changes no typical size" (move
       if uncovered.any(branch => branch.depth == depth) { expected.push(size) }
     }
 
-    frontier.each_level((_, typical_size) => found.push(typical_size))
+    frontier.each_level((_, _, typical_size) => found.push(typical_size))
     expect found == expected and frontier.uncovered_count == uncovered.size
     expect uncovered.is_empty()
       or waiting.map(branch => branch.depth).max() == frontier.profiles.open_count - 1
@@ -88,7 +88,7 @@ test "passing over the depths where nothing waits changes no typical size" (move
     if waiting.map(branch => branch.depth).min() is some(shallowest) and shallowest > 0 {
       var baited = copy frontier
       baited.levels[shallowest - 1].add(root, none)
-      baited.each_level((level, _) => expect level != baited.levels[shallowest - 1])
+      baited.each_level((_, level, _) => expect level != baited.levels[shallowest - 1])
     }
   }
 }

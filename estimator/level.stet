@@ -17,7 +17,6 @@ pub type Level {
   tried: Map<Branch, Findings> = Map(),
   tallies: SummaryList<Tally> = SummaryList.new(),  // One for each entry of tried, in its order.
   peak: Size = 0,  // The most branches that it has held since it was last shrunk.
-  pub waiting_since: Int = 0,  // How many turns there had been when it last had one, or was empty.
 }
 
 pub fn Level.new() -> Level { Level {} }
@@ -114,12 +113,12 @@ pub fn Level.neediest(self, typical_size: Amount, random: u64) -> Branch? {
 
 // Returns the branch that has had the fewest tries, or none if probes have seen every one whole.
 pub fn Level.least_tried(self, random: u64) -> Branch? {
-  @draw_untried(random) else @tallies.total().least_tried.branch
+  @draw_untried(random) else @tallies.total().tries.least_tried
 }
 
 // That of its most reliable branch, or 0 if probes have seen every one whole.
 pub fn Level.reliability(self) -> Amount {
-  if @has_untried() { 1.0 } else { @tallies.total().reliability }
+  if @has_untried() { 1.0 } else { @tallies.total().tries.reliability }
 }
 
 // It's drawn at random, to keep the sample fair.

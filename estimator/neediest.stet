@@ -9,7 +9,7 @@ pub fn find_neediest(frontier: Frontier, random: u64) -> Branch? {
   if frontier.unexplored_level()?.draw_untried(random) is some(branch) { return branch }
 
   var greatest_need = 0.0, neediest: Branch? = none
-  frontier.each_level((level, typical_size) => {
+  frontier.each_level((_, level, typical_size) => {
     need = level.need(typical_size)
     if need > greatest_need {
       (greatest_need, neediest) = (need, level.neediest(typical_size, random))

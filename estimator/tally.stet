@@ -11,6 +11,18 @@ fn Leader.or_higher(self, other: Leader) -> Leader {
   if other.score > @score { other } else { self }
 }
 
+// What turns go by, for some branches that no probe has seen whole. None of it depends on a size.
+pub data Tries {
+  least_tried: Branch? = none,
+  fewest: Amount = F64.infinity(),  // How many tries that one has had.
+  reliability: Amount = 0.0,        // The greatest of theirs.
+}
+
+fn Tries.merged(self, other: Tries) -> Tries {
+  least = if other.fewest < @fewest { other } else { self }
+  Tries { ..least, reliability: max(@reliability, other.reliability) }
+}
+
 // Sums up some branches that probes have tried.
 pub data Tally {
   sizes: Sample,  // Of those with an estimate. Each one's size is the mean of its probes.
@@ -18,8 +30,7 @@ pub data Tally {
   unmeasured: Size = 0,  // How many can't.
   neediest: Leader = Leader {},  // Of those with an estimate, by need.
   to_retry: Leader = Leader {},  // Of those whose probes have all failed, by urgency.
-  least_tried: Leader = Leader {},  // Of those that no probe has seen whole, by urgency.
-  reliability: Amount = 0.0,  // The greatest of theirs.
+  tries: Tries = Tries {},
 }
 
 pub fn Tally.new(branch: Branch, findings: Findings) -> Tally {
@@ -32,8 +43,11 @@ pub fn Tally.new(branch: Branch, findings: Findings) -> Tally {
   }
 
   if not findings.is_exact {
-    tally.least_tried = Leader { branch, score: findings.urgency() }
-    tally.reliability = findings.reliability()
+    tally.tries = Tries {
+      least_tried: branch,
+      fewest: findings.tries(),
+      reliability: findings.reliability(),
+    }
   }
 
   if findings.error() is some(error) { tally.error = error } else { tally.unmeasured = 1 }
@@ -50,8 +64,7 @@ pub Tally is Summary {
       unmeasured: @unmeasured + other.unmeasured,
       neediest: @neediest.or_higher(other.neediest),
       to_retry: @to_retry.or_higher(other.to_retry),
-      least_tried: @least_tried.or_higher(other.least_tried),
-      reliability: max(@reliability, other.reliability),
+      tries: @tries.merged(other.tries),
     }
   }
 }
