@@ -1,5 +1,5 @@
-import random
-import treesize { Listing, Survey, root }
+// Which branch `neediest` returns. Where `probe` goes is in turns.tests.
+import treesize { Listing }
 import ./trees { binary, full, opened }
 
 test "a branch with no probe is needier than one like it that has some" {
@@ -55,92 +55,4 @@ test "of two branches of one size, the one whose probes disagree is needier" {
   }
 
   expect survey.neediest(0) is some(branch) and survey.node(branch) == -2
-}
-
-test "probing stops early once every waiting branch has been seen whole" {
-  var (survey, _) = opened([0, 2, 1])
-  expect survey.probe(100, height => full(height, 1), () => 0) == 6
-  expect survey.neediest(0) is none and survey.report().total == 7.0
-}
-
-test "branches that seem to weigh nothing are all probed again" {
-  var (survey, found) = opened([1, 1, 1])
-  survey.probe(12, height => Listing { ..binary(height), weight: 0 }, () => 0)
-  expect found.all(branch => survey.probe_results(branch)?.count == 2)
-}
-
-test "probes finish even on a budget of one listing at a time" {
-  var (survey, _) = opened(List.filled(100, 4))
-  var rng = random.new(1)
-  for _ in 0..5 { survey.probe(1, binary, () => rng.next()) }
-  expect survey.report().remaining == 3100.0
-}
-
-test "a wide node is sampled fairly, even if its children are sorted by size" {
-  var (survey, _) = opened(List.filled_by(10_000, size => size))
-  var rng = random.new(each(0..4))
-  survey.probe(400, weight => Listing<Int> { children: [], weight }, () => rng.next())
-  expect (survey.report().remaining / 49_995_000.0).is_near(1.0, 0.1)
-}
-
-data Unreadable {}
-
-// Node -1 can't be listed.
-fn binary_or_locked(node: Int) -> Listing<Int> {
-  if node == -1 { fail Unreadable {} }
-  binary(node)
-}
-
-test "a branch that can't be listed doesn't take every probe" {
-  var (survey, found) = opened([3, -1, 5])
-  for _ in 0..20 {
-    survey.probe(100, binary_or_locked, () => 1) catch _ {}
-  }
-
-  expect [found[0], found[2]].all(branch => (survey.probe_results(branch)?.count else 0) >= 10)
-  expect survey.probe_results(found[1]) is none
-}
-
-type Height = Int where 1 <= it <= 4
-
-// A full binary branch, which may wait below the others. Its nodes at one height can't be listed,
-// unless that's above its top.
-data Folder { height: Height, is_deeper: Bool, is_probed: Bool, locked_height: Height }
-
-test "every branch keeps getting its turn, whichever listings fail" (
-  folders: [Folder; 4],
-  seed: u8,
-) {
-  // A node is the position of its folder, and its height.
-  var survey = Survey<(Int, Int)>.new((0, 0)), rng = random.new(seed), turns = [0; 4]
-  tops = List.filled_by(4, at => (at, Int(folders[at].height)))
-  found = survey.visit(root, _ => Listing { children: tops })
-  for at, folder in folders {
-    var branch = found[at]
-    if folder.is_deeper {
-      branch = survey.visit(branch, top => Listing { children: [top] })[0]
-    }
-
-    if folder.is_probed {
-      survey.probe_branch(branch, 10, node => halves(node), () => 0)
-    }
-  }
-
-  for _ in 0..100 {
-    survey.probe(
-      10,
-      ((at, height)) => {
-        if height == folders[at].height { turns[at] += 1 }
-        if height == folders[at].locked_height { fail Unreadable {} }
-        halves((at, height))
-      },
-      () => rng.next(),
-    ) catch _ {}
-  }
-
-  expect turns.all(count => count >= 3)
-}
-
-fn halves(node: (Int, Int)) -> Listing<(Int, Int)> {
-  Listing { children: binary(node.1).children.map(height => (node.0, height)) }
 }
