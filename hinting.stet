@@ -2,7 +2,7 @@
 
 part of treesize
 
-// Counts a waiting branch as `size`, top node included, and stops probes from choosing it. Once
+// Counts a waiting branch as `size`, first node included, and stops probes from choosing it. Once
 // it's visited, what's left of the hint stands for the unhinted branches inside it, until their
 // weights and the hints directly inside it have used that up.
 pub fn Survey.hint(edit self, branch: Branch, size: Weight) fails Refusal {

@@ -76,7 +76,7 @@ pub type Survey<Node: Owned> {
   claim every branch, _ in @waiting { branch.number < @next_number }
   // A probe that was cut short is dropped when the walk reaches its branch.
   claim every branch: Branch { @descents.get(branch) is none or @waiting.has(branch) }
-  claim every branch: Branch { not @watches.has_top(branch) or @has_passed(branch) }
+  claim every branch: Branch { not @watches.has_node(branch) or @has_passed(branch) }
   // Progress never reaches completion early, or moves backward.
   claim if @meter.shown.is_complete() { @waiting.is_empty() }
   claim every pub method { @meter.shown.hundredths >= old @meter.shown.hundredths }
@@ -136,7 +136,7 @@ pub fn Survey.is_done(self) -> Bool {
   @waiting.is_empty()
 }
 
-// Returns the node at the top of a branch, or none if the branch is no longer waiting.
+// Returns a branch's first node, or none if the branch is no longer waiting.
 pub fn Survey.node(self, branch: Branch) -> read Node? { @waiting.get(branch) }
 
 // Takes one step of the real walk: lists a waiting branch's node, counts its weight, and returns a
@@ -223,7 +223,7 @@ fn Survey.add_children(edit self, parent: Branch, take children: List<Node>) -> 
 fn Survey.pass(edit self, branch: Branch, weight: Weight, children: [Branch]) {
   _ = @descents.remove(branch)
   node = @waiting.swap_remove(branch) else panic("the branch is waiting")
-  @descents.release(@frontier.advance(branch, weight, children))
+  @descents.release(@frontier.pass(branch, weight, children))
   if not @watches.is_idle() { @watches.pass(branch, node, weight, children) }
 }
 

@@ -2,7 +2,7 @@
 
 part of treesize
 
-// A watched branch that's finished, with its top node and the weight that was visited in it.
+// A watched branch that's finished, with its first node and the weight that was visited in it.
 pub type Finished<Node: Owned> = watches.Finished<Node>
 
 // Asks for a waiting branch to be handed over by `collect`, once it and all the branches found

@@ -24,7 +24,7 @@ fn list_folder(folder: Path) -> Listing<Path> {
 }
 
 // What probes have found in the folders that the walk has yet to visit. Each probe of a branch
-// lists its top folder, which may be far too large to read every time.
+// lists its first folder, which may be far too large to read every time.
 type Peeks { listings: Map<Text, Listing<Path>> = Map(), copied_paths: Int = 0 }
 
 // Probes have to see the tree that the walk will, in which an unreadable folder counts for nothing.

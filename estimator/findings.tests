@@ -12,8 +12,8 @@ test "a branch keeps at most 256 probes and one for each child, even as it chang
   var findings = Findings()
   for Burst { width, first, count } in bursts {
     for at in 0..=count {
-      top = Step { weight: 1, child_count: width, chosen: (Int(first) + at) % width }
-      findings.add(Trail([top, Step { weight: 1, child_count: 0, chosen: none }]))
+      fork = Step { weight: 1, child_count: width, chosen: (Int(first) + at) % width }
+      findings.add(Trail([fork, Step { weight: 1, child_count: 0, chosen: none }]))
     }
 
     expect (copy findings).into_trails().size <= 256 + width

@@ -44,7 +44,7 @@ pub fn Frontier.hint(edit self, branch: Branch, size: Int) -> List<Branch> {
 
 // Replaces a waiting branch with the children that the walk found in it, and hands its probes on
 // to them. Returns the other branches that this uncovers. Every visit comes here, so it's inline.
-pub inline fn Frontier.advance(
+pub inline fn Frontier.pass(
   edit self,
   branch: Branch,
   weight: Int,
@@ -144,7 +144,7 @@ pub fn Frontier.each_level(self, visit: fn(Size, Level, Amount)) {
 
 // Closes the depths below the deepest waiting branch. A visit opens at most one, so on average this
 // takes constant time. It's put off while the levels are empty, so that a walk's last visit needn't
-// climb back to the top.
+// climb back to depth 0.
 inline fn Frontier.close_empty_depths(edit self) {
   if @uncovered_count == 0 { return }
   while @is_empty_at(@profiles.open_count - 1) { @profiles.close_deepest() }

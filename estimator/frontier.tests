@@ -7,14 +7,14 @@ test "a level gives its memory back once the walk has emptied it" {
   var frontier = Frontier()
   frontier.add_top(root)
   children = List.filled_by(100, position => child_of(root, position + 1))
-  frontier.advance(root, 1, children)
+  frontier.pass(root, 1, children)
   for child in children {
     frontier.record(child, [Step { weight: 1, child_count: 0, chosen: none }])
   }
 
   width = each(0, 1)
   for child in children {
-    frontier.advance(child, 1, List.filled(width, child_of(child, child.number + 100)))
+    frontier.pass(child, 1, List.filled(width, child_of(child, child.number + 100)))
   }
 
   expect frontier.levels[1] == Level()
@@ -47,7 +47,7 @@ test "passing over the depths where nothing waits changes no typical size" (move
         count = if waiting.is_empty() { width + 1 } else { width }
         children = List.filled_by(count, at => child_of(branch, number + at + 1))
         number += count
-        frontier.advance(branch, weight, children)
+        frontier.pass(branch, weight, children)
         meet(edit met, branch.depth, weight, count)
         waiting.extend(children)
       }

@@ -5,17 +5,16 @@
 part hints_apart, right_hints
 
 import ./branch { Branch, Tops, share_a_top }
-
-// A leftover's set is shrunk when it falls to one part in this many of its peak.
-const max_slack = 8
+import ./slack { has_slack }
 
 // What's left of a visited branch's hint, and the unhinted waiting branches that it stands for.
+// It's known by its origin, which is the branch that had the hint.
 type Leftover { size: Int, branches: Set<Branch> = Set(), peak: Size = 0 }
 
 pub type Hints {
   sizes: Map<Branch, Int> = Map(),           // Of the waiting branches that have a hint.
-  leftovers: Map<Branch, Leftover> = Map(),  // By the branch that had the hint.
-  nearest: Map<Branch, Branch> = Map(),      // The leftover of each branch that one stands for.
+  leftovers: Map<Branch, Leftover> = Map(),  // By origin.
+  nearest: Map<Branch, Branch> = Map(),      // The origin of the leftover that stands for a branch.
   pub readonly total: i128 = 0,              // In a float, a huge hint would leave rounding error.
 }
 
@@ -55,40 +54,40 @@ pub fn Hints.pass(edit self, branch: Branch, weight: Int, children: [Branch]) ->
 // Takes an amount from the leftover that stands for a branch, if one does. It then stands for the
 // children instead, unless it's used up. Returns the other branches that it no longer stands for.
 fn Hints.draw(edit self, branch: Branch, amount: Int, children: [Branch]) -> List<Branch> {
-  top = @nearest.swap_remove(branch) else return []
-  edit leftover = @leftovers[top]
+  origin = @nearest.swap_remove(branch) else return []
+  edit leftover = @leftovers[origin]
   leftover.remove(branch)
   if leftover.size <= amount or (leftover.branches.is_empty() and children.is_empty()) {
-    return @forget(top)
+    return @forget(origin)
   }
 
   leftover.size -= amount
   @total -= amount
-  @cover(top, children)
+  @cover(origin, children)
   []
 }
 
-fn Hints.cover(edit self, top: Branch, branches: [Branch]) {
+fn Hints.cover(edit self, origin: Branch, branches: [Branch]) {
   claim every branch: Branch {
     @nearest.get(branch)
-      == if branches.has(branch) { some(top) } else { (old @nearest).get(branch) }
+      == if branches.has(branch) { some(origin) } else { (old @nearest).get(branch) }
   }
 
   claim every other: Branch {
     @leftovers.has(other) == (old @leftovers).has(other)
-      and (other == top or identical(@leftovers.get(other), (old @leftovers).get(other)))
+      and (other == origin or identical(@leftovers.get(other), (old @leftovers).get(other)))
   }
 
-  @leftovers[top].add(branches)
-  for branch in branches { @nearest[branch] = top }
+  @leftovers[origin].add(branches)
+  for branch in branches { @nearest[branch] = origin }
 }
 
 // Removes a leftover, and returns the branches that it stood for. That happens to a branch only
 // once, so on average it takes constant time.
-fn Hints.forget(edit self, top: Branch) -> List<Branch> {
-  claim if (old @leftovers)[top].branches.is_empty() { identical(@nearest, old @nearest) }
+fn Hints.forget(edit self, origin: Branch) -> List<Branch> {
+  claim if (old @leftovers)[origin].branches.is_empty() { identical(@nearest, old @nearest) }
 
-  leftover = @leftovers.swap_remove(top) else panic("a branch's nearest leftover exists")
+  leftover = @leftovers.swap_remove(origin) else panic("a branch's nearest leftover exists")
   @total -= leftover.size
   for branch in leftover.branches { @nearest.swap_remove(branch) }
   leftover.branches.keys()
@@ -129,7 +128,7 @@ fn Leftover.remove(edit self, branch: Branch) {
   }
 
   @branches.swap_remove(branch)
-  if @branches.size <= @peak / max_slack {
+  if has_slack(@branches.size, @peak) {
     @branches.shrink_to_fit()
     @peak = @branches.size
   }

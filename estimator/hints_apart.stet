@@ -29,22 +29,22 @@ pub fn pass_hints_apart(
 
   claim hints.keeps_apart(tops) and hints.spares_other_tops(old hints, tops, branch)
 
-  spec above = if hints.has(branch) { branch } else { hints.nearest.get(branch) else branch }
+  spec origin = if hints.has(branch) { branch } else { hints.nearest.get(branch) else branch }
   _ = hints.pass(branch, weight, children)
 
-  proof stays_apart(old hints, hints, tops, above, branch, children)
+  proof stays_apart(old hints, hints, tops, origin, branch, children)
 }
 
 proof fn stays_apart(
   before: Hints,
   after: Hints,
   tops: Tops,
-  above: Branch,
+  origin: Branch,
   branch: Branch,
   children: [Branch],
 ) {
-  require before.keeps_apart(tops) and after.has_touched_only(before, above, branch, children)
-  require above == branch or before.nearest.get(branch) == above
+  require before.keeps_apart(tops) and after.has_touched_only(before, origin, branch, children)
+  require origin == branch or before.nearest.get(branch) == origin
   require children.all(child => share_a_top(tops, child, branch))
 
   claim after.keeps_apart(tops) and after.spares_other_tops(before, tops, branch)
@@ -54,15 +54,15 @@ proof fn stays_apart(
 spec fn Hints.has_touched_only(
   self,
   before: Hints,
-  above: Branch,
+  origin: Branch,
   branch: Branch,
   children: [Branch],
 ) -> Bool {
   every other: Branch {
     (other == branch or @sizes.get(other) == before.sizes.get(other))
-      and (other == above or identical(@leftovers.get(other), before.leftovers.get(other)))
+      and (other == origin or identical(@leftovers.get(other), before.leftovers.get(other)))
       and if @nearest.get(other) is some(link) {
-        before.nearest.get(other) == link or (link == above and children.has(other))
+        before.nearest.get(other) == link or (link == origin and children.has(other))
       }
   }
 }
@@ -70,7 +70,7 @@ spec fn Hints.has_touched_only(
 // Whether each branch draws only on a leftover under its own top.
 pub spec fn Hints.keeps_apart(self, tops: Tops) -> Bool {
   every branch: Branch {
-    if @nearest.get(branch) is some(above) { share_a_top(tops, branch, above) }
+    if @nearest.get(branch) is some(origin) { share_a_top(tops, branch, origin) }
   }
 }
 

@@ -2,13 +2,10 @@ import ./amount { Amount, times }
 import ./branch { Branch }
 import ./findings { Findings, doubt }
 import ./sample { Sample }
+import ./slack { has_slack }
 import ./summary_list { Summary, SummaryList }
 import ./tally { Tally }
 import ./trail { Trail, pick }
-
-// A level is shrunk when it falls to one part in this many of its peak. That's seldom enough to add
-// only a constant time to each removal.
-const max_slack = 8
 
 // The uncovered branches that wait at one depth. The probed ones are a sample that stands for the
 // rest. One whose probes have all failed has been tried, but is still unprobed.
@@ -43,7 +40,7 @@ fn Level.add_tried(edit self, branch: Branch, take findings: Findings) {
 // Removes a branch, and returns its findings if probes have tried it.
 pub inline fn Level.remove(edit self, branch: Branch) -> Findings? {
   findings = if @untried.swap_remove(branch) { none } else { some(@remove_tried(branch)) }
-  if @has_slack() { @shrink() }
+  if has_slack(@size(), @peak) { @shrink() }
   findings
 }
 
@@ -51,8 +48,6 @@ fn Level.remove_tried(edit self, branch: Branch) -> Findings {
   @tallies.swap_remove(@position(branch))
   @tried.swap_remove(branch) else panic("the branch has a position")
 }
-
-fn Level.has_slack(self) -> Bool { @size() <= @peak / max_slack }
 
 // Frees the spare room, which over all depths could be a slot for every node of the tree.
 fn Level.shrink(edit self) {

@@ -37,13 +37,13 @@ pub fn hint_rightly(edit hints: Hints, truth: Truth, branch: Branch, size: Int) 
   claim hints.is_right(truth) and hints.total == old hints.total
   claim every other: Branch { hints.covers(other) == (old hints).covers(other) }
 
-  spec top = hints.nearest[branch]
-  prove hints.stands_for(top, branch)
+  spec origin = hints.nearest[branch]
+  prove hints.stands_for(origin, branch)
   _ = hints.add(branch, size)
   prove hints.total == old hints.total
-  prove hints.has_relinked(old hints, top, branch, [])
-  prove if hints.leftovers.get(top) is some(after) { after.size == after.true_size(truth) }
-  proof stays_sound(old hints, hints, top, branch, [])
+  prove hints.has_relinked(old hints, origin, branch, [])
+  prove if hints.leftovers.get(origin) is some(after) { after.size == after.true_size(truth) }
+  proof stays_sound(old hints, hints, origin, branch, [])
 }
 
 pub fn visit_rightly(
@@ -62,42 +62,48 @@ pub fn visit_rightly(
     hints.covers(other) == (children.has(other) or (other != branch and (old hints).covers(other)))
   }
 
-  spec top = hints.nearest.get(branch) else branch
-  prove children.all(child => not hints.stands_for(top, child))
+  spec origin = hints.nearest.get(branch) else branch
+  prove children.all(child => not hints.stands_for(origin, child))
   _ = hints.pass(branch, weight, children)
   prove hints.total == old hints.total - weight
-  prove hints.has_relinked(old hints, top, branch, children) by { cases (old hints).has(branch) }
-  prove if hints.leftovers.get(top) is some(after) { after.size == after.true_size(truth) } by {
+  prove hints.has_relinked(old hints, origin, branch, children) by { cases (old hints).has(branch) }
+  prove if hints.leftovers.get(origin) is some(after) { after.size == after.true_size(truth) } by {
     cases (old hints).has(branch)
   }
 
-  proof stays_sound(old hints, hints, top, branch, children)
+  proof stays_sound(old hints, hints, origin, branch, children)
 }
 
-proof fn stays_sound(before: Hints, after: Hints, top: Branch, branch: Branch, children: [Branch]) {
-  require before.is_sound() and after.has_relinked(before, top, branch, children)
-  require before.nearest.get(branch) == top
-    or (top == branch and before.has(top) and not after.has(top))
+proof fn stays_sound(
+  before: Hints,
+  after: Hints,
+  origin: Branch,
+  branch: Branch,
+  children: [Branch],
+) {
+  require before.is_sound() and after.has_relinked(before, origin, branch, children)
+  require before.nearest.get(branch) == origin
+    or (origin == branch and before.has(origin) and not after.has(origin))
   require children.all(child => not before.knows(child))
   require every other: Branch { other == branch or after.has(other) == before.has(other) }
 
   claim after.is_sound()
 }
 
-// Whether the leftover at `top` now stands for the children in place of the branch, and the other
-// leftovers are as they were.
+// Whether the leftover at `origin` now stands for the children in place of the branch, and the
+// other leftovers are as they were.
 spec fn Hints.has_relinked(
   self,
   before: Hints,
-  top: Branch,
+  origin: Branch,
   branch: Branch,
   children: [Branch],
 ) -> Bool {
   every other: Branch {
     kept = if other == branch { none } else { before.nearest.get(other) }
-    @nearest.get(other) == (if children.has(other) { some(top) } else { kept })
-      and @stands_for(top, other) == (@nearest.get(other) == top)
-      and (other == top or identical(@leftovers.get(other), before.leftovers.get(other)))
+    @nearest.get(other) == (if children.has(other) { some(origin) } else { kept })
+      and @stands_for(origin, other) == (@nearest.get(other) == origin)
+      and (other == origin or identical(@leftovers.get(other), before.leftovers.get(other)))
   }
 }
 
@@ -113,12 +119,14 @@ spec fn Hints.is_sound(self) -> Bool {
   every branch: Branch {
     not (@has(branch) and @nearest.has(branch))
       and not (@covers(branch) and @leftovers.has(branch))
-      and every top: Branch { @stands_for(top, branch) == (@nearest.get(branch) == top) }
+      and every origin: Branch {
+        @stands_for(origin, branch) == (@nearest.get(branch) == origin)
+      }
   }
 }
 
-spec fn Hints.stands_for(self, top: Branch, branch: Branch) -> Bool {
-  @leftovers.get(top) is some(leftover) and leftover.branches.has(branch)
+spec fn Hints.stands_for(self, origin: Branch, branch: Branch) -> Bool {
+  @leftovers.get(origin) is some(leftover) and leftover.branches.has(branch)
 }
 
 pub spec fn Hints.knows(self, branch: Branch) -> Bool { @covers(branch) or @leftovers.has(branch) }

@@ -8,7 +8,7 @@ pub data Step { weight: Int, child_count: Size, chosen: Size? }
 // anywhere in that branch.
 type Mark { step: Step, size: Amount, has_fork: Bool }
 
-// The path of a probe that reached a leaf. The leaf comes first, so that the top is cheap to
+// The path of a probe that reached a leaf. It's kept in reverse, so that its first step is cheap to
 // remove.
 pub type Trail { marks: List<Mark> } where not marks.is_empty()
 
@@ -26,16 +26,16 @@ pub fn Trail.new(steps: [Step]) -> Trail {
 }
 
 // The size that the branch would have if each child were like the one that the probe chose.
-pub fn Trail.estimate(self) -> Amount { @top().size }
+pub fn Trail.estimate(self) -> Amount { @first_mark().size }
 
 // A probe that never had a choice has seen its whole branch.
-pub fn Trail.is_exact(self) -> Bool { not @top().has_fork }
+pub fn Trail.is_exact(self) -> Bool { not @first_mark().has_fork }
 
-// What the probe found at the top of its branch.
-pub fn Trail.first_step(self) -> Step { @top().step }
+// What the probe found at its branch's first node.
+pub fn Trail.first_step(self) -> Step { @first_mark().step }
 
 // The rest of a probe is a fair probe of the child that it went through. This returns that child's
-// position and the rest, or none if the top was a leaf or no longer has as many children.
+// position and the rest, or none if the first node was a leaf or no longer has as many children.
 pub fn Trail.below(take self, child_count: Size) -> (Size, Trail)? {
   step = @first_step()
   if step.child_count != child_count { return none }
@@ -46,7 +46,7 @@ pub fn Trail.below(take self, child_count: Size) -> (Size, Trail)? {
   (chosen, Trail { marks })
 }
 
-fn Trail.top(self) -> Mark { @marks[@marks.size - 1] }
+fn Trail.first_mark(self) -> Mark { @marks[@marks.size - 1] }
 
 // Picks a position. A remainder also suits generators that fill only 32 bits. Its bias is far below
 // a probe's noise.

@@ -10,7 +10,7 @@ pub data Finished<Node: Owned> { branch: Branch, node: Node, weight: Int }
 // A watched branch that isn't finished.
 type Watch<Node: Owned> {
   outer: Branch?,      // The nearest watch above it.
-  node: Node? = none,  // Its top, once the walk has passed that.
+  node: Node? = none,  // Its first node, once the walk has passed that.
   weight: Int = 0,     // Leaves out the inner watches that aren't finished.
   pending: Size = 1,   // The waiting branches and inner watches whose nearest watch this is.
 }
@@ -31,10 +31,10 @@ pub fn Watches.is_idle(self) -> Bool { @nearest.is_empty() }
 
 // Watches a waiting branch. The new watch takes its place among what the outer one has pending.
 pub fn Watches.add(edit self, branch: Branch) {
-  proved require not @has_top(branch)
+  proved require not @has_node(branch)
 
   claim every other: Branch { other == branch or @has(other) == (old self).has(other) }
-  claim every other: Branch { @has_top(other) == (old self).has_top(other) }
+  claim every other: Branch { @has_node(other) == (old self).has_node(other) }
 
   outer = @nearest.put(branch, branch)
   if outer != branch { @open[branch] = Watch { outer } }
@@ -44,7 +44,7 @@ pub fn Watches.add(edit self, branch: Branch) {
 pub fn Watches.pass(edit self, branch: Branch, take node: Node, weight: Int, children: [Branch]) {
   claim every other: Branch { @has(other) == (old self).has(other) }
   claim every other: Branch {
-    if @has_top(other) { other == branch or (old self).has_top(other) }
+    if @has_node(other) { other == branch or (old self).has_node(other) }
   }
 
   claim every tops: Tops {
@@ -53,32 +53,32 @@ pub fn Watches.pass(edit self, branch: Branch, take node: Node, weight: Int, chi
     }
   }
 
-  top = @nearest.swap_remove(branch) else return
-  for child in children { @nearest[child] = top }
+  watched = @nearest.swap_remove(branch) else return
+  for child in children { @nearest[child] = watched }
   prove every other: Branch {
     if @nearest.get(other) is some(link) {
-      (old @nearest).get(other) == link or (link == top and children.has(other))
+      (old @nearest).get(other) == link or (link == watched and children.has(other))
     }
   }
 
-  edit watch = @open[top]
-  if top == branch { watch.node = node }
+  edit watch = @open[watched]
+  if watched == branch { watch.node = node }
   watch.weight += weight
   watch.pending += children.size - 1
   prove every other: Branch {
     @open.get(other)?.outer == (old @open).get(other)?.outer
-      and (other == top or identical(@open.get(other), (old @open).get(other)))
+      and (other == watched or identical(@open.get(other), (old @open).get(other)))
   }
 
   prove every tops: Tops {
     if (old self).keeps_apart(tops) and children.all(child => share_a_top(tops, child, branch)) {
-      share_a_top(tops, top, branch)
+      share_a_top(tops, watched, branch)
         and @keeps_apart(tops)
         and @spares_other_tops(old self, tops, branch)
     }
   }
 
-  if watch.pending == 0 { @finish(top) }
+  if watch.pending == 0 { @finish(watched) }
 }
 
 pub fn Watches.collect(edit self) -> List<Finished<Node>> { replace(edit @finished, []) }
@@ -86,7 +86,7 @@ pub fn Watches.collect(edit self) -> List<Finished<Node>> { replace(edit @finish
 // Finishes a watch, and each outer one that had nothing else pending.
 fn Watches.finish(edit self, innermost: Branch) {
   claim every other: Branch { @has(other) == (old self).has(other) }
-  claim every other: Branch { @has_top(other) == (old self).has_top(other) }
+  claim every other: Branch { @has_node(other) == (old self).has_node(other) }
   claim every tops: Tops {
     if (old self).keeps_apart(tops) {
       @keeps_apart(tops) and @spares_other_tops(old self, tops, innermost)
@@ -105,7 +105,7 @@ fn Watches.finish(edit self, innermost: Branch) {
     }
 
     Watch { outer, node, weight, .. } = @open.swap_remove(branch) else panic("the watch is open")
-    @finished.push(Finished { branch, node: node else panic("its top was passed"), weight })
+    @finished.push(Finished { branch, node: node else panic("its first node was passed"), weight })
 
     branch = outer else return
     edit watch = @open[branch]
@@ -120,8 +120,8 @@ pub spec fn Watches.has(self, branch: Branch) -> Bool {
   @open.has(branch) or any_is(@finished, branch)
 }
 
-// Whether such a branch's top node has been given up by the walk.
-pub spec fn Watches.has_top(self, branch: Branch) -> Bool {
+// Whether such a branch's first node has been given up by the walk.
+pub spec fn Watches.has_node(self, branch: Branch) -> Bool {
   (@open.get(branch) is some(watch) and watch.node is not none) or any_is(@finished, branch)
 }
 

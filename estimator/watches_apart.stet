@@ -10,7 +10,7 @@ pub fn start_watches_apart(tops: Tops) -> Watches<Int> {
 }
 
 pub fn watch_apart(edit watches: Watches<Int>, tops: Tops, branch: Branch) {
-  proved require watches.keeps_apart(tops) and not watches.has_top(branch)
+  proved require watches.keeps_apart(tops) and not watches.has_node(branch)
 
   claim watches.keeps_apart(tops) and watches.spares_other_tops(old watches, tops, branch)
 
@@ -36,7 +36,7 @@ pub fn pass_watches_apart(
 // Whether each branch and each watch adds its weight only to a watch under its own top.
 pub spec fn Watches.keeps_apart(self, tops: Tops) -> Bool {
   every branch: Branch {
-    (if @nearest.get(branch) is some(above) { share_a_top(tops, branch, above) })
+    (if @nearest.get(branch) is some(watched) { share_a_top(tops, branch, watched) })
       and (if @open.get(branch)?.outer is some(outer) { share_a_top(tops, branch, outer) })
   }
 }

@@ -49,7 +49,7 @@ pub fn Walk.visit(edit self, branch: Branch, contents: Contents?) {
 }
 
 pub fn Walk.skip(edit self, branch: Branch) {
-  claim if (old @survey).node(branch) is some(top) { @is_finished(top) }
+  claim if (old @survey).node(branch) is some(start) { @is_finished(start) }
 
   place = copy (@survey.node(branch) else return)
   @survey.skip(branch) catch _ { return }
@@ -127,20 +127,20 @@ fn listing_at(place: Place, contents: Contents?) -> Listing<Place> {
 // Whether the walk has passed a place, and no branch inside it is waiting.
 spec fn Walk.is_finished(self, place: Place) -> Bool {
   @passed.has(place) and every branch: Branch {
-    if @survey.node(branch) is some(top) { not place.is_prefix_of(top) }
+    if @survey.node(branch) is some(start) { not place.is_prefix_of(start) }
   }
 }
 
 // Whether a place hasn't been passed, and lies in no finished branch.
 spec fn Walk.is_open(self, place: Place) -> Bool {
-  every top in @passed {
-    top != place and not (top.is_prefix_of(place) and @is_finished(top))
+  every start in @passed {
+    start != place and not (start.is_prefix_of(place) and @is_finished(start))
   }
 }
 
 // Whether a place lies inside a branch that's waiting.
 spec fn is_inside(place: Place, survey: Survey<Place>, branch: Branch) -> Bool {
-  survey.node(branch) is some(top) and top.is_prefix_of(place)
+  survey.node(branch) is some(start) and start.is_prefix_of(place)
 }
 
 spec fn is_under_tops(place: Place, last_top: Size) -> Bool {

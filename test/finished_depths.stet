@@ -62,9 +62,9 @@ type Call = visit | skip | probe | probe_branch | neediest | report
 
 // Makes one kind of call for each of many small folders.
 fn time_calls(call: Call, history: History) -> Duration {
-  var (survey, top) = history.lead_to(:leaf, 2000)
+  var (survey, parent) = history.lead_to(:leaf, 2000)
   var rng = random.new(1)
-  folders = survey.visit(top, _ => Listing { children: List.filled(50_000, Node.folder(2)) })
+  folders = survey.visit(parent, _ => Listing { children: List.filled(50_000, Node.folder(2)) })
 
   // Until its depth has been explored, a folder would be the neediest without any search.
   survey.probe(2, list, () => 0)

@@ -120,12 +120,12 @@ fn noted(tree: Tree, node: Int, edit listed: List<Int>) -> Listing<Int> {
   tree.list(node)
 }
 
-fn Tree.is_within(self, node: Int, top: Int) -> Bool {
-  node == top or (@parents[node] is some(parent) and @is_within(parent, top))
+fn Tree.is_within(self, node: Int, start: Int) -> Bool {
+  node == start or (@parents[node] is some(parent) and @is_within(parent, start))
 }
 
 fn Walk.is_still_to_come(self, tree: Tree, node: Int) -> Bool {
-  @waiting.any(((_, top)) => tree.is_within(node, top))
+  @waiting.any(((_, start)) => tree.is_within(node, start))
 }
 
 // The weight of the waiting branches, in a tree that hasn't changed.
@@ -266,8 +266,8 @@ test "the rules hold however wrong the hints are" (
   }
 }
 
-fn Tree.size_of(self, top: Int) -> Int {
-  @weights[top] + @list(top).children.sum(child => @size_of(child))
+fn Tree.size_of(self, start: Int) -> Int {
+  @weights[start] + @list(start).children.sum(child => @size_of(child))
 }
 
 fn weighty_tree(others: [(u8, u32)]) -> Tree {

@@ -127,7 +127,7 @@ test "a branch that can't be listed doesn't take every probe" {
 type Height = Int where 1 <= it <= 4
 
 // A full binary branch, which may wait below the others. Its nodes at one height can't be listed,
-// unless that's above its top.
+// unless that's above its first node.
 data Folder { height: Height, is_deeper: Bool, is_probed: Bool, locked_height: Height }
 
 test "every branch keeps getting its turn, whichever listings fail" (
@@ -136,12 +136,12 @@ test "every branch keeps getting its turn, whichever listings fail" (
 ) {
   // A node is the position of its folder, and its height.
   var survey = Survey<(Int, Int)>.new((0, 0)), rng = random.new(seed), turns = [0; 4]
-  tops = List.filled_by(4, at => (at, Int(folders[at].height)))
-  found = survey.visit(root, _ => Listing { children: tops })
+  children = List.filled_by(4, at => (at, Int(folders[at].height)))
+  found = survey.visit(root, _ => Listing { children })
   for at, folder in folders {
     var branch = found[at]
     if folder.is_deeper {
-      branch = survey.visit(branch, top => Listing { children: [top] })[0]
+      branch = survey.visit(branch, node => Listing { children: [node] })[0]
     }
 
     if folder.is_probed {

@@ -64,7 +64,7 @@ test "a watched node is handed over even if it can't be copied" {
 // The number of a top, and then the position of each child on the way down from it.
 type Place = List<Int>
 
-fn is_inside(place: Place, top: Place) -> Bool { place.first_items(top.size) == top }
+fn is_inside(place: Place, start: Place) -> Bool { place.first_items(start.size) == start }
 
 // A pick chooses among the waiting branches.
 type Call =
@@ -110,10 +110,10 @@ fn Walk.make(edit self, call: Call) {
     }
   }
 
-  for (branch, top) in @watched.sorted_by(((_, place)) => -place.size) {
-    if @waiting.any(((_, place)) => is_inside(place, top)) { continue }
-    weight = @visited.filter(((place, _)) => is_inside(place, top)).sum(it => it.1)
-    @due.push(Finished { branch, node: top, weight })
+  for (branch, start) in @watched.sorted_by(((_, place)) => -place.size) {
+    if @waiting.any(((_, place)) => is_inside(place, start)) { continue }
+    weight = @visited.filter(((place, _)) => is_inside(place, start)).sum(it => it.1)
+    @due.push(Finished { branch, node: start, weight })
     @watched.retain(it => it.0 != branch)
   }
 }
