@@ -43,8 +43,8 @@ pub fn Frontier.hint(edit self, branch: Branch, size: Int) -> List<Branch> {
 }
 
 // Replaces a waiting branch with the children that the walk found in it, and hands its probes on
-// to them. Returns the other branches that this uncovers. Every visit comes here, so it's inline.
-pub inline fn Frontier.pass(
+// to them. Returns the other branches that this uncovers.
+pub fn Frontier.pass(
   edit self,
   branch: Branch,
   weight: Int,
@@ -54,8 +54,12 @@ pub inline fn Frontier.pass(
 
   // The hints know nothing of an uncovered branch, and cover none of its children.
   is_covered = @hints.covers(branch)
-  uncovered = if is_covered { @hints.pass(branch, weight, children) } else { [] }
-  @uncover(uncovered)
+  var uncovered = List<Branch>()
+  if is_covered {
+    uncovered = @hints.pass(branch, weight, children)
+    @uncover(uncovered)
+  }
+
   for child in children { @add(child, none, is_covered and @hints.covers(child)) }
   if @remove(branch, is_covered) is some(findings) { @hand_on(findings, children) }
   @close_empty_depths()
@@ -83,7 +87,7 @@ inline fn Frontier.remove(edit self, branch: Branch, is_covered: Bool) -> Findin
   @levels[branch.depth].remove(branch)
 }
 
-inline fn Frontier.uncover(edit self, branches: [Branch]) {
+fn Frontier.uncover(edit self, branches: [Branch]) {
   for branch in branches {
     findings = @remove(branch, is_covered: true)
     @add(branch, findings, is_covered: false)
