@@ -147,7 +147,7 @@ A random number's lowest bits choose the child, so they have to be random too. A
 - On average, no call slows with the number of hints and watches, or with how deeply they nest. A walk that hints and watches every branch takes about three or four times as long, apart from your `list`. A hinted or watched branch takes memory until it's finished and, if watched, collected.
 
 ## What's proved
-These hold for any sequence of calls, even if listings fail. They don't rule out a panic, and none says that an estimate, or the progress before the end, is near the truth. The proofs are checked for nodes of type Int (proved.stet), except where a line says otherwise.
+These hold for any sequence of calls, even if listings fail. They don't rule out a panic, and none says that an estimate, or the progress before the end, is near the truth. The proofs are checked for nodes of type Int (proofs/calls.stet), except where a line says otherwise.
 
 **Counting**
 - `seen` is the sum of the visited nodes' weights, under all the tops together. No branch is counted twice, and probes and hints count nothing, however wrong they are.
@@ -161,7 +161,7 @@ These hold for any sequence of calls, even if listings fail. They don't rule out
 - Its text shows exactly that progress, and is `100.00%` just when the walk is done.
 
 **Probes**
-- A probe lists only nodes inside a waiting branch, which for `probe_branch` is the one that you chose. It never lists a node that you've visited, or enters a branch that you've finished or skipped, even if the tree changes. This is proved for nodes that are paths from a top (laws/finished.stet).
+- A probe lists only nodes inside a waiting branch, which for `probe_branch` is the one that you chose. It never lists a node that you've visited, or enters a branch that you've finished or skipped, even if the tree changes. This is proved for nodes that are paths from a top (proofs/finished.stet).
 - A call that probes never calls `list` more often than its budget, and returns the true number of calls.
 
 **Hints and watches**
@@ -177,8 +177,8 @@ These hold for any sequence of calls, even if listings fail. They don't rule out
 
 These rules are proved only of the inner parts that hold the probes, hints and watches, one call at a time. That the survey uses those parts rightly, so that the rules hold for your calls and reports, is only tested.
 - A branch keeps at most 256 probes, and one more for each child that its latest probe saw. While its number of children stays the same, it keeps a probe through each child that a finished probe went through (estimator/kept_trails.stet).
-- A hint, a visit or a skip under one top changes no leftover or unfinished watch under another (estimator/hints_apart.stet and estimator/watches_apart.stet).
-- Right hints stay right: every waiting branch stays covered, and the hints and leftovers add up to exactly the weight that you haven't visited. For that, you have to hint each top as soon as you have it, give no wrong hint, skip nothing and have no node that weighs 0 (estimator/right_hints.stet).
+- A hint, a visit or a skip under one top changes no leftover or unfinished watch under another (estimator/proofs/hints_apart.stet and estimator/proofs/watches_apart.stet).
+- Right hints stay right: every waiting branch stays covered, and the hints and leftovers add up to exactly the weight that you haven't visited. For that, you have to hint each top as soon as you have it, give no wrong hint, skip nothing and have no node that weighs 0 (estimator/proofs/right_hints.stet).
 
 ## What's checked on every call
 If one of these checks failed, the call would panic.

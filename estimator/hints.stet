@@ -2,9 +2,9 @@
 // no branch to stand for, since it can never count again. So a hint needs no link to an outer one,
 // and nesting costs no time.
 
-part hints_apart, right_hints
+part proofs/hints_apart, proofs/right_hints
 
-import ./branch { Branch, Tops, share_a_top }
+import ./branch { Branch }
 import ./slack { has_slack }
 
 // What's left of a visited branch's hint, and the unhinted waiting branches that it stands for.

@@ -1,9 +1,9 @@
 // Adds up the weight that's visited in each watched branch. A visit touches only the nearest watch,
 // whose weight passes to the next one out when it finishes, so nesting costs no time.
 
-part watches_apart
+part proofs/watches_apart
 
-import ./branch { Branch, Tops, share_a_top }
+import ./branch { Branch }
 
 pub data Finished<Node: Owned> { branch: Branch, node: Node, weight: Int }
 

@@ -3,6 +3,8 @@
 
 part of hints
 
+import ./apart { Tops, share_a_top }
+
 pub fn start_hints_apart(tops: Tops) -> Hints {
   claim result.keeps_apart(tops)
 

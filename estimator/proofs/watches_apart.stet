@@ -3,6 +3,8 @@
 
 part of watches
 
+import ./apart { Tops, share_a_top }
+
 pub fn start_watches_apart(tops: Tops) -> Watches<Int> {
   claim result.keeps_apart(tops)
 
