@@ -47,37 +47,13 @@ pub fn Watches.pass(edit self, branch: Branch, take node: Node, weight: Int, chi
     if @has_node(other) { other == branch or (old self).has_node(other) }
   }
 
-  claim every tops: Tops {
-    if (old self).keeps_apart(tops) and children.all(child => share_a_top(tops, child, branch)) {
-      @keeps_apart(tops) and @spares_other_tops(old self, tops, branch)
-    }
-  }
-
   watched = @nearest.swap_remove(branch) else return
   for child in children { @nearest[child] = watched }
-  prove every other: Branch {
-    if @nearest.get(other) is some(link) {
-      (old @nearest).get(other) == link or (link == watched and children.has(other))
-    }
-  }
-
   edit watch = @open[watched]
   if watched == branch { watch.node = node }
   watch.weight += weight
   watch.pending += children.size - 1
-  prove every other: Branch {
-    @open.get(other)?.outer == (old @open).get(other)?.outer
-      and (other == watched or identical(@open.get(other), (old @open).get(other)))
-  }
-
-  prove every tops: Tops {
-    if (old self).keeps_apart(tops) and children.all(child => share_a_top(tops, child, branch)) {
-      share_a_top(tops, watched, branch)
-        and @keeps_apart(tops)
-        and @spares_other_tops(old self, tops, branch)
-    }
-  }
-
+  proof stays_apart(old self, self, watched, branch, children)
   if watch.pending == 0 { @finish(watched) }
 }
 
@@ -87,22 +63,12 @@ pub fn Watches.collect(edit self) -> List<Finished<Node>> { replace(edit @finish
 fn Watches.finish(edit self, innermost: Branch) {
   claim every other: Branch { @has(other) == (old self).has(other) }
   claim every other: Branch { @has_node(other) == (old self).has_node(other) }
-  claim every tops: Tops {
-    if (old self).keeps_apart(tops) {
-      @keeps_apart(tops) and @spares_other_tops(old self, tops, innermost)
-    }
-  }
+  claim @has_kept_to_one_top(old self, innermost, innermost)
 
   var branch = innermost
   loop {
     // The chain of outer watches never leaves the top that it began under.
-    invariant every tops: Tops {
-      if (old self).keeps_apart(tops) {
-        share_a_top(tops, branch, innermost)
-          and @keeps_apart(tops)
-          and @spares_other_tops(old self, tops, innermost)
-      }
-    }
+    invariant @has_kept_to_one_top(old self, innermost, branch)
 
     Watch { outer, node, weight, .. } = @open.swap_remove(branch) else panic("the watch is open")
     @finished.push(Finished { branch, node: node else panic("its first node was passed"), weight })

@@ -35,6 +35,58 @@ pub fn pass_watches_apart(
   watches.pass(branch, node, weight, children)
 }
 
+// `pass` uses this partway through, before it finishes any watch.
+proof fn stays_apart<Node: Owned>(
+  before: Watches<Node>,
+  after: Watches<Node>,
+  watched: Branch,
+  branch: Branch,
+  children: [Branch],
+) {
+  require after.has_touched_only(before, watched, children)
+    and before.nearest.get(branch) == watched
+
+  claim every tops: Tops {
+    if before.keeps_apart(tops) and children.all(child => share_a_top(tops, child, branch)) {
+      share_a_top(tops, watched, branch)
+        and after.keeps_apart(tops)
+        and after.spares_other_tops(before, tops, branch)
+    }
+  }
+}
+
+// Whether just one watch has changed, and only the children have a new link.
+spec fn Watches.has_touched_only(
+  self,
+  before: Watches<Node>,
+  watched: Branch,
+  children: [Branch],
+) -> Bool {
+  every other: Branch {
+    @open.get(other)?.outer == before.open.get(other)?.outer
+      and (other == watched or identical(@open.get(other), before.open.get(other)))
+      and if @nearest.get(other) is some(link) {
+        before.nearest.get(other) == link or (link == watched and children.has(other))
+      }
+  }
+}
+
+// Whether a change that began at one branch, and has come to another, has stayed under one top.
+spec fn Watches.has_kept_to_one_top(
+  self,
+  before: Watches<Node>,
+  start: Branch,
+  branch: Branch,
+) -> Bool {
+  every tops: Tops {
+    if before.keeps_apart(tops) {
+      share_a_top(tops, branch, start)
+        and @keeps_apart(tops)
+        and @spares_other_tops(before, tops, start)
+    }
+  }
+}
+
 // Whether each branch and each watch adds its weight only to a watch under its own top.
 pub spec fn Watches.keeps_apart(self, tops: Tops) -> Bool {
   every branch: Branch {
