@@ -1,7 +1,7 @@
 // Checks that depths above or below all the waiting branches cost no time, and prints the times.
 import random
-import unix { Process }
-import ../treesize { Branch, Listing, Refusal, Survey, root }
+import ../treesize { Branch, Listing, Survey, root }
+import ./timing { compare, cpu_time }
 
 type Node = leaf | folder(leaves: Size) | chain(length: Size)
 
@@ -13,7 +13,7 @@ fn list(node: Node) -> Listing<Node> {
   }
 }
 
-// Where the walk has been before it comes to a folder.
+// Where the walk has been before it comes to a folder. The others are compared with the first.
 type History = alone | after_a_chain | after_a_probed_chain | at_the_foot | between_chains
 
 // Returns a survey in which only the folder waits, and the folder's branch.
@@ -34,12 +34,6 @@ fn History.lead_to(self, folder: Node, length: Size) -> (Survey<Node>, Branch) {
   while stack.size > 1 and stack.pop() is some(link) { stack.append(survey.visit(link, list)) }
 
   (survey, stack[0])
-}
-
-// The time that this process has run, which other work on the machine hardly changes.
-fn cpu_time() -> Duration {
-  :ok(user, system, _) = Process.resource_usage() else panic("can't read the CPU time")
-  1us * (user + system)
 }
 
 // Walks a million leaves, with probes and a report after every 1,000.
@@ -83,23 +77,13 @@ fn time_calls(call: Call, history: History) -> Duration {
   cpu_time() - start
 }
 
-// Some systems count CPU time in steps this long.
-const clock_tick = 10ms
-
-// Returns whether every history takes at most three times as long as none. Each gets its best of
-// three runs.
-fn compare(name: Str, time: fn(History) -> Duration fails Refusal) -> Bool {
-  var best = History.all.map(history => time(history))
-  for _ in 0..2 {
-    for at, history in History.all { best[at] = min(best[at], time(history)) }
-  }
-
-  for at, history in History.all { Console.print("{name}, {history}: {best[at]}") }
-  best.all(taken => taken <= max(best[Int(History.alone)], clock_tick) * 3)
-}
-
 fn main() {
-  slow_calls = Call.all.filter(call => not compare(call.name, history => time_calls(call, history)))
+  slow_calls = Call.all.filter(call => {
+    not compare(call.name, History.all, 3, history => time_calls(call, history))
+  })
+
   if not slow_calls.is_empty() { panic("finished depths slowed some calls") }
-  if not compare("a million leaves", time_leaves) { panic("finished depths slowed the walk") }
+  if not compare("a million leaves", History.all, 3, time_leaves) {
+    panic("finished depths slowed the walk")
+  }
 }

@@ -1,7 +1,7 @@
 // Checks that hints and watches cost little, however many there are and however deeply they nest,
 // and prints the times.
-import unix { Process }
-import ../treesize { Branch, Listing, Refusal, Survey, root }
+import ../treesize { Branch, Listing, Survey, root }
+import ./timing { compare, cpu_time }
 
 const length = 100_000
 const width = 1_000_000
@@ -10,12 +10,6 @@ const width = 1_000_000
 fn list(size: Int) -> Listing<Int> {
   if size > width + 1 { return Listing { children: [size - 1] } }
   Listing { children: List.filled(size - 1, 1) }
-}
-
-// The time that this process has run, which other work on the machine hardly changes.
-fn cpu_time() -> Duration {
-  :ok(user, system, _) = Process.resource_usage() else panic("can't read the CPU time")
-  1us * (user + system)
 }
 
 // Walks the chain and its leaves, with a report after each visit. If the sizes are known, each
@@ -74,31 +68,12 @@ fn time_calls(others: Size) -> Duration {
   cpu_time() - start
 }
 
-// Some systems count CPU time in steps this long.
-const clock_tick = 10ms
-
-// Returns whether the second way takes at most so many times as long as the first. Each gets its
-// best of three runs.
-fn compare(name: Str, factor: Int, time: fn(Bool) -> Duration fails Refusal) -> Bool {
-  var first = time(false), second = time(true)
-  for _ in 0..2 {
-    (first, second) = (min(first, time(false)), min(second, time(true)))
-  }
-
-  Console.print("{name}: {first}, then {second}")
-  second <= max(first, clock_tick) * factor
-}
-
 fn main() {
-  if not compare("a walk without and with hints and watches", 10, time_walk) {
+  if not compare("a walk with hints and watches", [false, true], 10, time_walk) {
     panic("hints and watches slowed the walk")
   }
 
-  if not compare(
-    "calls beside few and many",
-    3,
-    is_many => time_calls(if is_many { 100_000 } else { 1 }),
-  ) {
+  if not compare("calls beside hinted branches", [1, 100_000], 3, others => time_calls(others)) {
     panic("many hints and watches slowed other calls")
   }
 }

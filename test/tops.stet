@@ -1,18 +1,12 @@
 // Checks that added tops cost little, however many there are and however deep the other branches
 // wait, and prints the times.
-import unix { Process }
-import ../treesize { Listing, Refusal, Survey, root }
+import ../treesize { Listing, Survey, root }
+import ./timing { compare, cpu_time }
 
 const width = 1_000_000
 
 // A node is known by its number of children, which are leaves.
 fn list(leaves: Int) -> Listing<Int> { Listing { children: List.filled(leaves, 0) } }
-
-// The time that this process has run, which other work on the machine hardly changes.
-fn cpu_time() -> Duration {
-  :ok(user, system, _) = Process.resource_usage() else panic("can't read the CPU time")
-  1us * (user + system)
-}
 
 // Walks a million leaves that are either tops or one top's children, with a report after each.
 fn time_leaves(are_tops: Bool) -> Duration {
@@ -48,29 +42,16 @@ fn time_small_tops(depth: Size) -> Duration {
   cpu_time() - start
 }
 
-// Some systems count CPU time in steps this long.
-const clock_tick = 10ms
-
-// Returns whether the second way takes at most three times as long as the first. Each gets its best
-// of three runs.
-fn compare(name: Str, time: fn(Bool) -> Duration fails Refusal) -> Bool {
-  var first = time(false), second = time(true)
-  for _ in 0..2 {
-    (first, second) = (min(first, time(false)), min(second, time(true)))
-  }
-
-  Console.print("{name}: {first}, then {second}")
-  second <= max(first, clock_tick) * 3
-}
-
 fn main() {
-  if not compare("a million leaves as children and as tops", time_leaves) {
+  if not compare("a million leaves as tops", [false, true], 3, time_leaves) {
     panic("tops slowed the walk")
   }
 
   if not compare(
-    "small tops above a shallow and a deep branch",
-    is_deep => time_small_tops(if is_deep { 100_000 } else { 10 }),
+    "small tops above a deep branch",
+    [10, 100_000],
+    3,
+    depth => time_small_tops(depth),
   ) {
     panic("a deep branch slowed the other tops")
   }
