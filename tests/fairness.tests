@@ -1,6 +1,7 @@
 // Checks that the probes that the package places give a fair estimate, and a spread to match.
 import random
 import treesize { Listing, Report, Survey, root }
+import ./trees { waiting_at_depths }
 
 // A project holds some leaves, and then a folder of more. A group holds some projects, and then
 // perhaps a group of more.
@@ -88,14 +89,9 @@ type Probes = Int where 300 <= it <= 900
 data Layout { depths: Depths, at_each: Leaves, crowd: Crowd, crowded_depth: u8 }
 
 fn Layout.survey(self, shape: Node) -> Survey<Node> {
-  var survey = Survey<Node>.new(:leaf), spine = root
-  for depth in 0..@depths {
-    count = @at_each + (if depth == Int(@crowded_depth) % @depths { @crowd } else { 0 })
-    spine = survey.visit(spine, _ => Listing { children: List.filled(count + 1, shape) })[0]
-  }
-
-  survey.skip(spine)
-  survey
+  var counts = List<Int>.filled(@depths, @at_each)
+  counts[Int(@crowded_depth) % @depths] += @crowd
+  waiting_at_depths(counts, shape).0
 }
 
 fn true_size(node: Node) -> Int { 1 + list(node).children.sum(child => true_size(child)) }

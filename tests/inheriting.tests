@@ -1,7 +1,7 @@
 // What a branch's children inherit from its probes when it's visited.
 import random
 import treesize { Listing, Survey, root }
-import ./trees { binary }
+import ./trees { binary, noted }
 
 // Node -1 holds 200 folders of one leaf each, and node -2, which has 1,000 branches of 1,023 nodes.
 fn one_huge_folder(node: Int) -> Listing<Int> {
@@ -68,14 +68,11 @@ test "each child that a finished probe went through has a probe after the visit"
   width: Width,
   bursts: [Burst; 6],
 ) {
-  var survey = Survey<Int>.new(0), reached = Set<Int>()
+  var survey = Survey<Int>.new(0), reached = List<Int>()
   for burst in bursts {
     survey.probe(
       2 * burst.count,
-      node => {
-        reached.add(node)
-        rising_leaves(node, width)
-      },
+      node => rising_leaves(noted(node, edit reached), width),
       () => u64(burst.draw),
     )
   }

@@ -1,6 +1,6 @@
 import random
 import treesize { Listing, Survey, root }
-import ./trees { binary, hundred, opened, outlook, visit_all, visit_top }
+import ./trees { Unreadable, binary, hundred, opened, outlook, probed, visit_all, visit_top }
 
 fn hinted_top(size: Int) -> Survey<Text> {
   var survey = Survey<Text>.new("top")
@@ -45,16 +45,7 @@ test "a used-up leftover's branches are estimated and probed, and no outer hint 
   visit_all(edit survey, leaves[8..9])
   expect outlook(edit survey) == (174.0, 89.0, 85.0)
 
-  var listed = List<Text>()
-  survey.probe(
-    1000,
-    node => {
-      listed.push(node)
-      hundred(node)
-    },
-    () => 0,
-  )
-  expect listed == List.filled(85, "leaf of C")
+  expect probed(edit survey, 1000) == List.filled(85, "leaf of C")
   expect leaves[9..].all(leaf => survey.probe_results(leaf)?.count == 1)
   expect outlook(edit survey) == (174.0, 89.0, 0.0)
 }
@@ -90,15 +81,13 @@ test "in a scan by bytes, a right hint doubles the total unless the empty folder
   expect report.total == total and report.spread == spread
 }
 
-data Unreadable {}
-
 test "a refused hint or a failed visit takes nothing from a leftover" {
   var survey = hinted_top(100)
   (a, b, _) = visit_top(edit survey)
   survey.hint(b, 3)
   expect survey.hint(b, 200) fails :already_hinted
   branch = each(a, b)
-  expect survey.visit(branch, _ => fail Unreadable {}) fails Unreadable {}
+  expect survey.visit(branch, _ => fail Unreadable {}) fails Unreadable { .. }
   heavy = Listing<Text> { children: [], weight: Int.max_value() }
   expect survey.visit(branch, _ => heavy) fails :too_heavy
   expect outlook(edit survey) == (99.0, 99.0, 0.0)

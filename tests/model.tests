@@ -1,6 +1,7 @@
 // Runs any mix of calls on any small tree, and checks the rules against a plain record of the walk.
 import random
 import treesize { Branch, Listing, Report, Survey, Weight, root }
+import ./trees { Unreadable, noted }
 
 // Nodes are numbered from the root, and each later one hangs under an earlier one or is a top.
 type Tree {
@@ -10,8 +11,6 @@ type Tree {
   unreadable: Set<Int> = Set(),
   has_changed: Bool = false,
 }
-
-data Unreadable { node: Int }
 
 fn Tree.new(root_weight: u32, others: [(u8, u32)]) -> Tree {
   var tree = Tree { parents: [none], weights: [Int(root_weight)] }
@@ -74,11 +73,11 @@ fn Walk.make(edit self, call: Call, tree: Tree, edit rng: random.Rng) {
     :skip(pick) => @survey.skip(@waiting.remove(Int(pick) % @waiting.size).0)
     :probe(budget) => {
       {
-        spent = @survey.probe(budget, at => noted(tree, at, edit listed), () => rng.next())
+        spent = @survey.probe(budget, at => tree.list(noted(at, edit listed)), () => rng.next())
         expect spent == listed.size and not tree.unreadable.has_any(Set.of(listed))
         expect spent == budget or @survey.neediest(0) is none
       } catch Unreadable(failure) {
-        expect listed.find(failure.node) == listed.size - 1
+        expect failure.node is some(locked) and listed.find(locked) == listed.size - 1
       }
 
       expect listed.size <= budget
@@ -86,11 +85,15 @@ fn Walk.make(edit self, call: Call, tree: Tree, edit rng: random.Rng) {
     :probe_one(pick, budget) => {
       (branch, node) = @waiting[Int(pick) % @waiting.size]
       {
-        spent =
-          @survey.probe_branch(branch, budget, at => noted(tree, at, edit listed), () => rng.next())
+        spent = @survey.probe_branch(
+          branch,
+          budget,
+          at => tree.list(noted(at, edit listed)),
+          () => rng.next(),
+        )
         expect spent == listed.size and not tree.unreadable.has_any(Set.of(listed))
       } catch Unreadable(failure) {
-        expect listed.find(failure.node) == listed.size - 1
+        expect failure.node is some(locked) and listed.find(locked) == listed.size - 1
       }
 
       expect listed.size <= budget and listed.all(at => tree.is_within(at, node))
@@ -113,11 +116,6 @@ fn Walk.visit(edit self, position: Size, tree: Tree) {
   for at, child in tree.list(node).children { @waiting.push((found[at], child)) }
   @visited.push(node)
   @seen += tree.weights[node]
-}
-
-fn noted(tree: Tree, node: Int, edit listed: List<Int>) -> Listing<Int> {
-  listed.push(node)
-  tree.list(node)
 }
 
 fn Tree.is_within(self, node: Int, start: Int) -> Bool {

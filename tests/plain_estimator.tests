@@ -2,6 +2,7 @@
 // works each number out afresh by the textbook formulas.
 import random
 import treesize { Branch, Listing, Survey, root }
+import ./trees { Unreadable }
 
 // The number of a top, and then the position of each child on the way down from it.
 type Place = List<Int>
@@ -209,8 +210,6 @@ fn Model.check(self, edit survey: Survey<Place>, draw: u64) {
     }
   }
 }
-
-data Unreadable {}
 
 // Lists a node for a probe. One listing in 20 fails, which loses that probe alone.
 fn Model.list(edit self, place: Place, tree: Int, edit rng: random.Rng) -> Listing<Place> {

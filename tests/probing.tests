@@ -1,6 +1,6 @@
 import random
 import treesize { Listing, ProbeResults, Survey, root }
-import ./trees { binary, full, opened, queens }
+import ./trees { Unreadable, binary, full, opened, queens }
 
 // The weights add up to 11,111.
 fn lopsided(name: Text) -> Listing<Text> {
@@ -146,12 +146,10 @@ test "a copy of a survey has no probes for a branch that was found after it was 
   expect not earlier.is_waiting(child) and earlier.probe_results(child) is none
 }
 
-data Unreadable {}
-
 test "a failed listing loses only the probe that was under way" {
   var survey = Survey<Int>.new(2)
   survey.probe_branch(root, 5, binary, () => 0)
-  expect survey.probe_branch(root, 9, _ => fail Unreadable {}, () => 0) fails Unreadable {}
+  expect survey.probe_branch(root, 9, _ => fail Unreadable {}, () => 0) fails Unreadable { .. }
   survey.probe_branch(root, 2, binary, () => 0)
   expect survey.probe_results(root)?.count == 1
   survey.probe_branch(root, 1, binary, () => 0)

@@ -1,6 +1,6 @@
 import random
 import treesize { Branch, Finished, Listing, Refusal, Report, Survey, root }
-import ./trees { binary, hundred, outlook, visit_all, visit_top }
+import ./trees { binary, hundred, outlook, probed, visit_all, visit_top }
 
 // Visits the branches and all that's inside them in a random order, and calls `check` after each.
 fn walk_all(edit survey: Survey<Text>, branches: [Branch], seed: Int, check: fn(Report)) {
@@ -9,20 +9,6 @@ fn walk_all(edit survey: Survey<Text>, branches: [Branch], seed: Int, check: fn(
     waiting.append(survey.visit(waiting.remove(rng.below(waiting.size)), hundred))
     check(survey.report())
   }
-}
-
-// Probes the branches in turn, and returns the nodes that were listed.
-fn probed(edit survey: Survey<Text>, budget: Size, list: fn(Text) -> Listing<Text>) -> List<Text> {
-  var listed = List<Text>()
-  survey.probe(
-    budget,
-    node => {
-      listed.push(node)
-      list(node)
-    },
-    () => 0,
-  )
-  listed
 }
 
 test "an added top waits as a branch of its own, and the total covers every top" {
@@ -46,7 +32,7 @@ test "another top's leftover doesn't stand for an added one" {
   _ = visit_top(edit survey)
   x = survey.add_top("X")
   expect survey.neediest(each(0, 1, 2, 3)) == x
-  expect probed(edit survey, 2, hundred) == ["X", "leaf of X"]
+  expect probed(edit survey, 2) == ["X", "leaf of X"]
   expect outlook(edit survey) == (109.0, 99.0, 10.0)
 }
 
@@ -99,15 +85,15 @@ test "a top that's added far above the waiting branches is probed along with the
   }
 
   _ = survey.add_top("X")
-  expect probed(edit survey, 3, hundred) == ["1000", "X", "leaf of X"]
+  expect probed(edit survey, 3) == ["1000", "X", "leaf of X"]
   expect survey.report().seen == 999 and survey.report().remaining == 11.0
 }
 
 test "a probe that was cut short goes on after a top is added" {
   var survey = Survey<Text>.new("X")
-  expect probed(edit survey, 1, hundred) == ["X"]
+  expect probed(edit survey, 1) == ["X"]
   _ = survey.add_top("B")
-  expect probed(edit survey, 3, hundred) == ["leaf of X", "B", "leaf of B"]
+  expect probed(edit survey, 3) == ["leaf of X", "B", "leaf of B"]
 }
 
 test "the bar waits for the walk to catch up with an added top" {

@@ -1,34 +1,24 @@
 // Where probes go when the package places them.
 import random
 import treesize { Branch, Listing, Survey, root }
-import ./trees { binary, full, opened }
+import ./trees { Unreadable, binary, full, opened, waiting_at_depths }
 
-// Leaves so many forks of two leaves waiting at each depth from 1 down, and returns their branches.
-fn forks_at_depths(counts: [Int]) -> (Survey<Int>, List<List<Branch>>) {
-  var survey = Survey<Int>.new(0), spine = root, depths = List<List<Branch>>()
-  for count in counts {
-    var found = survey.visit(spine, _ => Listing { children: List.filled(count + 1, 1) })
-    spine = found.remove(0)
-    depths.push(found)
-  }
-
-  survey.skip(spine)
-  (survey, depths)
-}
+// In `binary`, this is a node with two leaves.
+const fork: Int = 1
 
 fn probes_of(survey: Survey<Int>, branches: [Branch]) -> Int {
   branches.sum(branch => survey.probe_results(branch)?.count else 0)
 }
 
 test "every depth gets a probe before a crowded one gets its second" {
-  var (survey, depths) = forks_at_depths([1, 1, 1000, 1, 1]), rng = random.new(1)
+  var (survey, depths) = waiting_at_depths([1, 1, 1000, 1, 1], fork), rng = random.new(1)
   survey.probe(2 * 5, binary, () => rng.next())
   expect depths.all(branches => probes_of(survey, branches) == 1)
 }
 
 test "a crowded depth gets most of the probes, but doesn't shut out a lone branch" {
   (counts, lone) = each(([1, 10_000], 0), ([10_000, 1], 1))
-  var (survey, depths) = forks_at_depths(counts), rng = random.new(1)
+  var (survey, depths) = waiting_at_depths(counts, fork), rng = random.new(1)
   survey.probe(2 * 1000, binary, () => rng.next())
   expect 250 <= probes_of(survey, depths[lone]) <= 340
 }
@@ -62,10 +52,8 @@ test "probing a branch of my own choice uses no turn" {
   }
 }
 
-data Unreadable {}
-
 test "a branch that can't be listed gets ever fewer turns, even with a depth to itself" {
-  var (survey, depths) = forks_at_depths([1, 1]), failures = 0
+  var (survey, depths) = waiting_at_depths([1, 1], fork), failures = 0
   locked = survey.add_top(-1)
   for _ in 0..1000 {
     _ = survey.probe(

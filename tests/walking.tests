@@ -1,5 +1,5 @@
 import treesize { Listing, Refusal, Survey, root }
-import ./trees { binary }
+import ./trees { Unreadable, binary }
 
 test "a walk counts each node once, and ends when no branch is waiting" {
   var survey = Survey<Int>.new(3), stack = [root].list()
@@ -31,11 +31,9 @@ test "a branch can't be visited or skipped twice" {
   expect "{Refusal.not_waiting}" == "that branch has already been visited or skipped"
 }
 
-data Unreadable {}
-
 test "a branch that couldn't be listed is still waiting" {
   var survey = Survey<Int>.new(1)
-  expect survey.visit(root, _ => fail Unreadable {}) fails Unreadable {}
+  expect survey.visit(root, _ => fail Unreadable {}) fails Unreadable { .. }
   expect survey.is_waiting(root) and survey.seen == 0
 }
 

@@ -1,5 +1,5 @@
 import treesize { Branch, Finished, Listing, Survey, root }
-import ./trees { binary, full, hundred, visit_all, visit_top }
+import ./trees { Unreadable, binary, full, hundred, visit_all, visit_top }
 
 test "watched branches are handed over as they finish, inner before outer" {
   var survey = Survey<Text>.new("top")
@@ -39,13 +39,11 @@ test "a branch that isn't waiting can't be watched" {
   expect survey.collect().is_empty()
 }
 
-data Unreadable {}
-
 test "a visit that fails adds nothing to a watch, and doesn't finish it" {
   var survey = Survey<Int>.new(1)
   survey.watch(root)
   leaf = survey.visit(root, _ => Listing<Int> { children: [0], weight: Int.max_value() - 1 })[0]
-  expect survey.visit(leaf, _ => fail Unreadable {}) fails Unreadable {}
+  expect survey.visit(leaf, _ => fail Unreadable {}) fails Unreadable { .. }
   expect survey.visit(leaf, _ => Listing<Int> { children: [], weight: 2 }) fails :too_heavy
   expect survey.collect().is_empty()
   _ = survey.visit(leaf, binary)
