@@ -1,5 +1,5 @@
 #!/usr/bin/env python3
-# Runs README.md's first example as a user would, in a new project that has added the package.
+# Runs README.md's examples as a user would, in a new project that has added the package.
 import re
 import subprocess
 import sys
@@ -29,7 +29,7 @@ def stet(project, *arguments):
 
 def run_example(project, source):
     Path(project, "src", "main.stet").write_text(source)
-    return stet(project, "run", "src/main.stet")
+    return stet(project, "run")
 
 
 readme = Path("README.md").read_text()
@@ -37,7 +37,15 @@ examples = re.findall(r"```stet\n(.*?)```", readme, re.DOTALL)
 with tempfile.TemporaryDirectory() as project:
     stet(project, "new", ".", "tool", "empty")
     stet(project, "add", Path.cwd(), "local/treesize")
-    first = run_example(project, examples[0])
+    first, with_top, with_hints = [run_example(project, source) for source in examples]
 
-if first != FIRST_OUTPUT:
+if first != FIRST_OUTPUT or f"```text\n{first}```" not in readme:
     sys.exit(f"the first example printed:\n{first}")
+
+# The staircases of 22 and 20 steps have 900,140 and 266,079 nodes.
+if not with_top.endswith("\n100.00% of 1166219 nodes\n"):
+    sys.exit(f"the example of an added top printed:\n{with_top}")
+
+second_walk = with_hints.splitlines()[10:]
+if len(second_walk) != 10 or not all(line.endswith(" of 900140 nodes") for line in second_walk):
+    sys.exit(f"the example of hints printed:\n{with_hints}")
