@@ -30,6 +30,9 @@ pub inline fn Profiles.open(edit self, depth: Size) {
 
 // Closes the deepest open depth, where no branch may be waiting.
 pub fn Profiles.close_deepest(edit self) {
+  // This shows that a loop which closes depths comes to an end.
+  claim @open_count == old @open_count - 1
+
   @open_count -= 1
   @save_size(@open_count)
 }
